@@ -1,0 +1,14 @@
+# Notes
+
+## Open questions
+- **What is a "sequence"?** It's taken to be bytes, which covers text. Other items have to be encoded first.
+- **What if a word is both temporary and kept?** Keeping wins, in one layer or across several, in either order. Losing a word that someone needs is worse than storing one that nobody does.
+- **May a layer be merged into a later base than its own?** It's refused. Otherwise jobs could be merged one by one as they finish, and the numbering would depend on which came first.
+
+## Rules that must always hold
+1. My symbol always gives back the word that I interned.
+2. Within a layer and its base, two symbols are equal exactly when their words are.
+3. My base symbols keep their numbers and their words through every merge.
+4. Merging the same layers in any order gives the same numbering.
+5. A merge loses no word that a job kept, and adds no other. A translated symbol means the same word as before.
+6. A symbol from an unrelated layer is rejected, and never read as some other word.
