@@ -1,0 +1,48 @@
+const key: HashKey = [7; 16]
+
+test "a word's index is its place among the distinct words" (any_key: HashKey, picks: List<u8>) {
+  var set = WordSet.new(any_key), distinct_words = List<Text>()
+  for pick in picks {
+    word = "a".repeat(pick % 32)
+    hash = set.hash(word)
+    expect set.find(word, hash) == distinct_words.find(word)
+    distinct_words.push_unique(word)
+    expect distinct_words.find(word) == set.add(word, hash)
+  }
+
+  expect set.size() == distinct_words.size
+}
+
+test "every word is still found after the table has grown many times" {
+  var set = WordSet.new(key)
+  for n in 0..20_000 { expect set.add("word {n}", set.hash("word {n}")) == n }
+  for n in 0..20_000 { expect set.find("word {n}", set.hash("word {n}")) == n }
+  expect set.find("word", set.hash("word")) is none
+}
+
+fn words_with_one_hash(set: WordSet) -> (Text, Text) {
+  var seen = Map<u32, Text>()
+  loop {
+    word = "{seen.size}"
+    if seen.get(set.hash(word)) is some(earlier) { return (earlier, word) }
+    seen[set.hash(word)] = word
+  }
+}
+
+test "two words with the same hash are told apart" {
+  var set = WordSet.new(key)
+  (first, second) = words_with_one_hash(set)
+  hash = set.hash(first)
+  expect set.add(first, hash) == 0
+  expect set.find(second, hash) is none
+  expect set.add(second, hash) == 1
+  expect set.find(first, hash) == 0 and set.find(second, hash) == 1
+}
+
+test "a full set refuses a new word, and still accepts one that it has" {
+  var set = WordSet.new(key)
+  expect set.add("a", set.hash("a"), limit: 1) == 0
+  expect set.add("b", set.hash("b"), limit: 1) fails Full {}
+  expect set.add("a", set.hash("a"), limit: 1) == 0
+  expect set.size() == 1 and set.find("b", set.hash("b")) is none
+}
