@@ -17,10 +17,10 @@ fn Slot.is_vacant(self) -> Bool { @index == vacant.index }
 // The table uses linear probing. Its size is a power of two, and it's at most three quarters full.
 pub type WordSet { pub readonly key: HashKey, words: WordList, slots: List<Slot> }
 
-// A table, or a layer together with its base, already has 2^31 words.
+// There is no index left for a new word.
 pub data Full {}
 
-Full is Shown {
+pub Full is Shown {
   fn text(self) -> LogLine { "there are no numbers left for another word" }
 }
 

@@ -1,0 +1,46 @@
+// Symbols, and the stamps that tie each one to whatever numbered it.
+
+part of interner
+
+// Stands for a word. Numbers count up from 0 with no gaps, so they can index a list. Separate
+// layers use the same numbers for different words, so compare whole symbols and not their numbers.
+pub type Symbol { pub readonly number: u32, stamp: Stamp }
+
+// This is the order of the numbers, and not of the words.
+Symbol is Ordered
+
+pub Symbol is Shown {
+  fn text(self) -> Text { "#{@number}" }
+}
+
+// The symbol came from an unrelated table, layer or merge.
+pub data ForeignSymbol { symbol: Symbol }
+
+pub ForeignSymbol is Shown {
+  fn text(self) -> LogLine {
+    "symbol #{@symbol.number} is from an unrelated table, layer or merge"
+  }
+}
+
+// The symbol's word isn't valid UTF-8.
+pub data NotText { symbol: Symbol }
+
+pub NotText is Shown {
+  fn text(self) -> LogLine { "the word of symbol #{@symbol.number} isn't UTF-8" }
+}
+
+// Identifies a table, a layer or a merge. As one u64, it would pad a Symbol from 12 bytes to 16.
+type Stamp { high: u32, low: u32 }
+
+Stamp is Ordered
+
+fn Stamp.from_bits(bits: u64) -> Stamp { Stamp { high: u32(bits >> 32), low: u32.wrap(bits) } }
+
+// A counter would have to be shared by every table in the program, and on every core.
+fn Stamp.random() -> Stamp { Stamp.from_bits(Random.bytes(8).load_le64(0)) }
+
+fn Stamp.symbol(self, number: Int) -> Symbol {
+  require 0 <= number < max_words
+
+  Symbol { number: u32(number), stamp: self }
+}

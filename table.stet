@@ -1,0 +1,46 @@
+// The interner that a program starts with.
+
+part of interner
+
+// An interner with one owner. It can't be copied, since the two copies could then give the same
+// symbol to different words.
+pub unique type Table { stamp: Stamp, words: WordSet }
+
+pub fn Table.new() -> Table uses Random {
+  var key: HashKey = [0; 16]
+  key.copy_from(Random.bytes(key.size))
+  Table { stamp: Stamp.random(), words: WordSet.new(key) }
+}
+
+// Returns the word's symbol. A new word is stored, and gets the next number.
+pub fn Table.intern(edit self, word: [u8]) -> Symbol fails Full {
+  @stamp.symbol(@words.add(word, @words.hash(word)))
+}
+
+// Returns the number of distinct words.
+pub fn Table.size(self) -> Size { @words.size() }
+
+// Returns the word's symbol if it has one, and never adds it.
+pub fn Table.find(self, word: [u8]) -> Symbol? {
+  @symbol_at(try @words.find(word, @words.hash(word)))
+}
+
+// Returns the symbol that has this number here. A bare number doesn't say where it came from, so
+// one from an unrelated interner isn't rejected.
+pub fn Table.symbol_at(self, number: Int) -> Symbol? {
+  if 0 <= number < @size() { @stamp.symbol(number) } else { none }
+}
+
+// Whether the symbol came from this table.
+pub fn Table.has(self, symbol: Symbol) -> Bool { @symbol_at(symbol.number) == symbol }
+
+// Returns the symbol's word, without copying it.
+pub fn Table.word(self, symbol: Symbol) -> [u8] fails ForeignSymbol {
+  if not @has(symbol) { fail ForeignSymbol { symbol } }
+  @words.word(symbol.number)
+}
+
+// Returns the symbol's word as text, without copying it.
+pub fn Table.text(self, symbol: Symbol) -> Str fails ForeignSymbol | NotText {
+  @word(symbol).utf8() else fail NotText { symbol }
+}
