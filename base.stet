@@ -1,0 +1,37 @@
+// The frozen words that jobs share.
+
+part of interner
+
+// An interner that never changes. A copy shares all of its memory.
+pub type Base { stamp: Stamp, words: Frozen<WordSet> }
+
+// Turns the table into a base, in constant time. Its symbols stay valid there.
+pub fn Table.freeze(take self) -> Base { Base { stamp: @stamp, words: Frozen.of(@words) } }
+
+// Returns the number of distinct words.
+pub fn Base.size(self) -> Size { @words.size() }
+
+// Returns the word's symbol, if it has one.
+pub fn Base.find(self, word: [u8]) -> Symbol? {
+  @symbol_at(try @words.find(word, @words.hash(word)))
+}
+
+// Returns the symbol that has this number here. A bare number doesn't say where it came from, so
+// one from an unrelated interner isn't rejected.
+pub fn Base.symbol_at(self, number: Int) -> Symbol? {
+  if 0 <= number < @size() { @stamp.symbol(number) } else { none }
+}
+
+// Whether the symbol stands for one of this base's words.
+pub fn Base.has(self, symbol: Symbol) -> Bool { @symbol_at(symbol.number) == symbol }
+
+// Returns the symbol's word, without copying it.
+pub fn Base.word(self, symbol: Symbol) -> [u8] fails ForeignSymbol {
+  if not @has(symbol) { fail ForeignSymbol { symbol } }
+  @words.word(symbol.number)
+}
+
+// Returns the symbol's word as text, without copying it.
+pub fn Base.text(self, symbol: Symbol) -> Str fails ForeignSymbol | NotText {
+  @word(symbol).utf8() else fail NotText { symbol }
+}

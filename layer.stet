@@ -1,0 +1,53 @@
+// One job's private words, on top of a base.
+
+part of interner
+
+// An interner that has all of a base's words, and numbers its own after them. It can't be copied,
+// since the two copies could then give the same symbol to different words.
+pub unique type Layer { base: Base, stamp: Stamp, own_words: WordSet }
+
+// Starts a layer, in constant time. Neither the base nor any other layer sees what it adds.
+pub fn Base.new_layer(self) -> Layer uses Random {
+  // With the base's key, one hash of a word serves to search both.
+  Layer { base: self, stamp: Stamp.random(), own_words: WordSet.new(@words.key) }
+}
+
+// Returns the word's symbol, which is the base's if the base has the word.
+pub fn Layer.intern(edit self, word: [u8]) -> Symbol fails Full {
+  hash = @own_words.hash(word)
+  if @base.words.find(word, hash) is some(number) { return @base.stamp.symbol(number) }
+  index = @own_words.add(word, hash, limit: max_words - @base.size())
+  @stamp.symbol(@base.size() + index)
+}
+
+// Returns the number of distinct words, including the base's.
+pub fn Layer.size(self) -> Size { @base.size() + @own_words.size() }
+
+// Returns the word's symbol if the layer or its base has one, and never adds it.
+pub fn Layer.find(self, word: [u8]) -> Symbol? {
+  hash = @own_words.hash(word)
+  if @base.words.find(word, hash) is some(number) { return @symbol_at(number) }
+  index = try @own_words.find(word, hash)
+  @symbol_at(@base.size() + index)
+}
+
+// Returns the symbol that has this number here. A bare number doesn't say where it came from, so
+// one from an unrelated interner isn't rejected.
+pub fn Layer.symbol_at(self, number: Int) -> Symbol? {
+  if @base.size() <= number < @size() { @stamp.symbol(number) } else { @base.symbol_at(number) }
+}
+
+// Whether the symbol belongs to this layer or to its base.
+pub fn Layer.has(self, symbol: Symbol) -> Bool { @symbol_at(symbol.number) == symbol }
+
+// Returns the symbol's word, without copying it.
+pub fn Layer.word(self, symbol: Symbol) -> [u8] fails ForeignSymbol {
+  if symbol.number < @base.size() { return @base.word(symbol) }
+  if not @has(symbol) { fail ForeignSymbol { symbol } }
+  @own_words.word(symbol.number - @base.size())
+}
+
+// Returns the symbol's word as text, without copying it.
+pub fn Layer.text(self, symbol: Symbol) -> Str fails ForeignSymbol | NotText {
+  @word(symbol).utf8() else fail NotText { symbol }
+}
