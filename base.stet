@@ -3,10 +3,13 @@
 part of interner
 
 // An interner that never changes. A copy shares all of its memory.
-pub type Base { stamp: Stamp, words: Frozen<WordSet> }
+pub type Base { lineage: Frozen<Lineage>, words: Frozen<WordSet> }
 
 // Turns the table into a base, in constant time. Its symbols stay valid there.
-pub fn Table.freeze(take self) -> Base { Base { stamp: @stamp, words: Frozen.of(@words) } }
+pub fn Table.freeze(take self) -> Base {
+  lineage = Lineage { earlier: [], latest: Generation { stamp: @stamp, end: @size() } }
+  Base { lineage: Frozen.of(lineage), words: Frozen.of(@words) }
+}
 
 // Returns the number of distinct words.
 pub fn Base.size(self) -> Size { @words.size() }
@@ -19,11 +22,11 @@ pub fn Base.find(self, word: [u8]) -> Symbol? {
 // Returns the symbol that has this number here. A bare number doesn't say where it came from, so
 // one from an unrelated interner isn't rejected.
 pub fn Base.symbol_at(self, number: Int) -> Symbol? {
-  if 0 <= number < @size() { @stamp.symbol(number) } else { none }
+  if 0 <= number < @size() { @lineage.symbol(number) } else { none }
 }
 
 // Whether the symbol stands for one of this base's words.
-pub fn Base.has(self, symbol: Symbol) -> Bool { @symbol_at(symbol.number) == symbol }
+pub fn Base.has(self, symbol: Symbol) -> Bool { @lineage.has(symbol) }
 
 // Returns the symbol's word, without copying it.
 pub fn Base.word(self, symbol: Symbol) -> [u8] fails ForeignSymbol {

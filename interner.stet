@@ -3,7 +3,7 @@
 
 pub module
 
-part symbol, table, base, layer
+part symbol, lineage, table, base, layer, merge
 
 import ./storage/word_list { max_words }
 import ./storage/word_set { HashKey, WordSet }

@@ -15,7 +15,7 @@ pub fn Base.new_layer(self) -> Layer uses Random {
 // Returns the word's symbol, which is the base's if the base has the word.
 pub fn Layer.intern(edit self, word: [u8]) -> Symbol fails Full {
   hash = @own_words.hash(word)
-  if @base.words.find(word, hash) is some(number) { return @base.stamp.symbol(number) }
+  if @base.words.find(word, hash) is some(number) { return @base.lineage.symbol(number) }
   index = @own_words.add(word, hash, limit: max_words - @base.size())
   @stamp.symbol(@base.size() + index)
 }

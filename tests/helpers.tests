@@ -1,7 +1,20 @@
-import interner { Base, Table }
+import interner { Base, Layer, Table }
 
 pub fn base_of(words: Str) -> Base {
   var names = Table.new()
   for word in words.words() { _ = names.intern(word) }
   names.freeze()
+}
+
+pub fn layer_of(base: Base, words: Str) -> Layer {
+  var layer = base.new_layer()
+  for word in words.words() { _ = layer.intern(word) }
+  layer
+}
+
+// Lists a base's words in the order of their numbers.
+pub fn words_of(base: Base) -> List<Text> {
+  List<Text>.filled_by(base.size(), number => {
+    base.text(base.symbol_at(number) else panic("a base's numbers have no gaps"))
+  })
 }

@@ -1,0 +1,27 @@
+// A base's history. A symbol keeps the stamp of the table or merge that first numbered it, which is
+// why it stays valid in every later base, and is rejected by a base on another branch.
+
+part of interner
+
+// The numbers that one table or merge gave out. They start where the previous generation's end.
+type Generation { stamp: Stamp, end: Size }
+
+type Lineage { earlier: List<Generation>, latest: Generation }
+
+fn Lineage.size(self) -> Size { @latest.end }
+
+fn Lineage.followed_by(self, latest: Generation) -> Lineage {
+  Lineage { earlier: @earlier + [@latest], latest }
+}
+
+fn Lineage.symbol(self, number: Int) -> Symbol {
+  require 0 <= number < @size()
+
+  at = @earlier.partition_point(generation => generation.end <= number)
+  generation = if at < @earlier.size { @earlier[at] } else { @latest }
+  generation.stamp.symbol(number)
+}
+
+fn Lineage.has(self, symbol: Symbol) -> Bool {
+  symbol.number < @size() and @symbol(symbol.number) == symbol
+}

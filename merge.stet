@@ -1,0 +1,80 @@
+// Combines the layers of finished jobs into a new base.
+
+part of interner
+
+import siphash
+
+// `translations[i]` is for `layers[i]`.
+pub data Merged { base: Base, translations: List<Translation> }
+
+// The layer at this index was started on another base.
+pub data ForeignLayer { index: Int }
+
+pub ForeignLayer is Shown {
+  fn text(self) -> LogLine { "layer {@index} was started on another base" }
+}
+
+// Returns a base that also has the layers' words. This base's symbols stay valid there. The new
+// words follow them in the order of their bytes, so the order of the layers makes no difference.
+//
+// This base and the layers are left as they were. The new base shares this one's full chunks of
+// bytes, but copies its index, so merge many layers at a time.
+pub fn Base.merge(self, layers: [Layer]) -> Merged fails ForeignLayer | Full {
+  // Even a layer of an earlier base is refused. Otherwise jobs could be merged as they finish, and
+  // the numbering would depend on which came first.
+  if layers.find_where(layer => layer.base.lineage != @lineage) is some(index) {
+    fail ForeignLayer { index }
+  }
+
+  base = @extended(new_words(layers))
+  Merged { translations: layers.map(layer => layer.translation_to(base)), base }
+}
+
+// Returns the words that the layers bring to a merge, in order and with no repeats.
+fn new_words(layers: [Layer]) -> List<[u8]> {
+  var words = List<[u8]>()
+  for layer in layers {
+    for index in 0..layer.own_words.size() { words.push(layer.own_words.word(index)) }
+  }
+
+  words.sort()
+  words.dedup()
+  words
+}
+
+fn Base.extended(self, additions: [[u8]]) -> Base fails Full {
+  if additions.is_empty() { return self }
+  var words = @words.value
+  for word in additions { _ = words.add(word, words.hash(word)) }
+  generation = Generation { stamp: @next_stamp(additions), end: words.size() }
+  Base { lineage: Frozen.of(@lineage.followed_by(generation)), words: Frozen.of(words) }
+}
+
+// This is a hash and not a random stamp, so that merges which add the same words to the same base
+// give equal symbols, as well as equal numbers.
+fn Base.next_stamp(self, additions: [[u8]]) -> Stamp {
+  var digest = @lineage.latest.stamp.bits()
+  for word in additions { digest = siphash.siphash13(@words.key, digest, word) }
+  Stamp.from_bits(digest)
+}
+
+// Turns one layer's symbols into those of the base that it was merged into. It holds no words, so
+// keeping it doesn't keep the layer or the old base in memory.
+pub type Translation { lineage: Frozen<Lineage>, layer_stamp: Stamp, new_symbols: List<Symbol?> }
+
+fn Layer.translation_to(self, merged: Base) -> Translation {
+  new_symbols = List.filled_by(@own_words.size(), index => merged.find(@own_words.word(index)))
+  Translation { lineage: @base.lineage, layer_stamp: @stamp, new_symbols }
+}
+
+// Returns the new base's symbol for the same word. A base symbol translates to itself. It fails for
+// any symbol that the layer didn't have when it was merged.
+pub fn Translation.translate(self, symbol: Symbol) -> Symbol? fails ForeignSymbol {
+  if @lineage.has(symbol) { return symbol }
+  index = symbol.number - @lineage.size()
+  if symbol.stamp != @layer_stamp or not 0 <= index < @new_symbols.size {
+    fail ForeignSymbol { symbol }
+  }
+
+  @new_symbols[index]
+}
