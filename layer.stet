@@ -4,19 +4,34 @@ part of interner
 
 // An interner that has all of a base's words, and numbers its own after them. It can't be copied,
 // since the two copies could then give the same symbol to different words.
-pub unique type Layer { base: Base, stamp: Stamp, own_words: WordSet }
+pub unique type Layer {
+  base: Base,
+  stamp: Stamp,
+  own_words: WordSet,
+  // For each of `own_words`, this is false if it has only been interned as temporary.
+  is_kept: List<Bool>,
+}
 
 // Starts a layer, in constant time. Neither the base nor any other layer sees what it adds.
 pub fn Base.new_layer(self) -> Layer uses Random {
   // With the base's key, one hash of a word serves to search both.
-  Layer { base: self, stamp: Stamp.random(), own_words: WordSet.new(@words.key) }
+  Layer { base: self, stamp: Stamp.random(), own_words: WordSet.new(@words.key), is_kept: [] }
 }
 
-// Returns the word's symbol, which is the base's if the base has the word.
-pub fn Layer.intern(edit self, word: [u8]) -> Symbol fails Full {
+// Returns the word's symbol, which is the base's if the base has the word. A merge will keep it.
+pub fn Layer.intern(edit self, word: [u8]) -> Symbol fails Full { @add(word, keep: true) }
+
+// Returns the same symbol as `intern`, but doesn't ask a merge to keep the word. It's left out
+// unless the base has it, or one of the merged layers has also called `intern` with it.
+pub fn Layer.intern_temporary(edit self, word: [u8]) -> Symbol fails Full {
+  @add(word, keep: false)
+}
+
+fn Layer.add(edit self, word: [u8], keep: Bool) -> Symbol fails Full {
   hash = @own_words.hash(word)
   if @base.words.find(word, hash) is some(number) { return @base.lineage.symbol(number) }
   index = @own_words.add(word, hash, limit: max_words - @base.size())
+  if index == @is_kept.size { @is_kept.push(keep) } else if keep { @is_kept[index] = true }
   @stamp.symbol(@base.size() + index)
 }
 

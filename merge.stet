@@ -14,8 +14,9 @@ pub ForeignLayer is Shown {
   fn text(self) -> LogLine { "layer {@index} was started on another base" }
 }
 
-// Returns a base that also has the layers' words. This base's symbols stay valid there. The new
-// words follow them in the order of their bytes, so the order of the layers makes no difference.
+// Returns a base that also has the layers' words, apart from temporary ones. This base's symbols
+// stay valid there. The new words follow them in the order of their bytes, so the order of the
+// layers makes no difference.
 //
 // This base and the layers are left as they were. The new base shares this one's full chunks of
 // bytes, but copies its index, so merge many layers at a time.
@@ -34,7 +35,9 @@ pub fn Base.merge(self, layers: [Layer]) -> Merged fails ForeignLayer | Full {
 fn new_words(layers: [Layer]) -> List<[u8]> {
   var words = List<[u8]>()
   for layer in layers {
-    for index in 0..layer.own_words.size() { words.push(layer.own_words.word(index)) }
+    for index, is_kept in layer.is_kept {
+      if is_kept { words.push(layer.own_words.word(index)) }
+    }
   }
 
   words.sort()
@@ -63,12 +66,18 @@ fn Base.next_stamp(self, additions: [[u8]]) -> Stamp {
 pub type Translation { lineage: Frozen<Lineage>, layer_stamp: Stamp, new_symbols: List<Symbol?> }
 
 fn Layer.translation_to(self, merged: Base) -> Translation {
-  new_symbols = List.filled_by(@own_words.size(), index => merged.find(@own_words.word(index)))
+  // A temporary word gets no symbol even if another layer kept it, so that a job which holds on to
+  // one by mistake finds out, whatever the other jobs read.
+  new_symbols = List<Symbol?>.filled_by(@own_words.size(), index => {
+    if @is_kept[index] { merged.find(@own_words.word(index)) } else { none }
+  })
+
   Translation { lineage: @base.lineage, layer_stamp: @stamp, new_symbols }
 }
 
-// Returns the new base's symbol for the same word. A base symbol translates to itself. It fails for
-// any symbol that the layer didn't have when it was merged.
+// Returns the new base's symbol for the same word. A base symbol translates to itself, and a word
+// that was temporary in this layer to none. It fails for any symbol that the layer didn't have when
+// it was merged.
 pub fn Translation.translate(self, symbol: Symbol) -> Symbol? fails ForeignSymbol {
   if @lineage.has(symbol) { return symbol }
   index = symbol.number - @lineage.size()
