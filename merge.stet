@@ -87,3 +87,18 @@ pub fn Translation.translate(self, symbol: Symbol) -> Symbol? fails ForeignSymbo
 
   @new_symbols[index]
 }
+
+// Translates a bare number, for data that stores those in place of symbols. It returns none for a
+// temporary word's number, and can't tell whether a number came from another layer.
+pub fn Translation.translate_number(self, number: Int) -> u32? {
+  require 0 <= number < @size()
+
+  if number < @lineage.size() {
+    u32(number)
+  } else {
+    @new_symbols[number - @lineage.size()]?.number
+  }
+}
+
+// Returns the size that the layer had when it was merged.
+pub fn Translation.size(self) -> Int { @lineage.size() + @new_symbols.size }

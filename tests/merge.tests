@@ -92,3 +92,12 @@ test "a merge that adds nothing gives the same base" {
   merged = base.merge(List.filled_by(each(0, 2), _ => layer_of(base, "if")))
   expect words_of(merged.base.merge([layer_of(base, "x")]).base).join(" ") == "if x"
 }
+
+test "bare numbers translate as their symbols do" {
+  base = base_of("if")
+  var layer = layer_of(base, "z y")
+  _ = layer.intern_temporary("x")
+  translation = base.merge([layer]).translations[0]
+  numbers = List.filled_by(translation.size(), number => translation.translate_number(number))
+  expect numbers == [0, 2, 1, none]
+}
