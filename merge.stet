@@ -2,6 +2,7 @@
 
 part of interner
 
+import parallel
 import siphash
 
 // `translations[i]` is for `layers[i]`.
@@ -40,7 +41,7 @@ fn new_words(layers: [Layer]) -> List<[u8]> {
     }
   }
 
-  words.sort()
+  words.sort_by(word => word)  // With a string for its key, this is much faster than `sort`.
   words.dedup()
   words
 }
@@ -48,16 +49,19 @@ fn new_words(layers: [Layer]) -> List<[u8]> {
 fn Base.extended(self, additions: [[u8]]) -> Base fails Full {
   if additions.is_empty() { return self }
   var words = @words.value
-  for word in additions { _ = words.add(word, words.hash(word)) }
-  generation = Generation { stamp: @next_stamp(additions), end: words.size() }
+  words.add_all(additions)
+  generation = Generation { stamp: @next_stamp(words), end: words.size() }
   Base { lineage: Frozen.of(@lineage.followed_by(generation)), words: Frozen.of(words) }
 }
 
 // This is a hash and not a random stamp, so that merges which add the same words to the same base
 // give equal symbols, as well as equal numbers.
-fn Base.next_stamp(self, additions: [[u8]]) -> Stamp {
+fn Base.next_stamp(self, words: WordSet) -> Stamp {
   var digest = @lineage.latest.stamp.bits()
-  for word in additions { digest = siphash.siphash13(@words.key, digest, word) }
+  for number in @size()..words.size() {
+    digest = siphash.siphash13(words.key, digest, words.word(number))
+  }
+
   Stamp.from_bits(digest)
 }
 
@@ -68,7 +72,7 @@ pub type Translation { lineage: Frozen<Lineage>, layer_stamp: Stamp, new_symbols
 fn Layer.translation_to(self, merged: Base) -> Translation {
   // A temporary word gets no symbol even if another layer kept it, so that a job which holds on to
   // one by mistake finds out, whatever the other jobs read.
-  new_symbols = List<Symbol?>.filled_by(@own_words.size(), index => {
+  new_symbols: List<Symbol?> = parallel.filled_by(@own_words.size(), index => {
     if @is_kept[index] { merged.find(@own_words.word(index)) } else { none }
   })
 

@@ -1,5 +1,6 @@
 // A set of words, each with an index that counts the words added before it. It's a WordList with a
 // hash table beside it. A Map would hold a second copy of every word, as its key.
+import parallel
 import siphash
 import ./word_list { WordList, max_words }
 
@@ -61,6 +62,22 @@ pub fn WordSet.add(edit self, word: [u8], hash: u32, limit: Int = max_words) -> 
   insert(edit @slots, Slot { hash, index: u32(index) })
   @words.push(word)
   index
+}
+
+const prefetch_distance = 16
+
+// Adds each word in turn. A plain loop over `add` spends most of its time waiting for memory.
+pub fn WordSet.add_all(edit self, words: [[u8]]) fails Full {
+  hashes = parallel.map(words, word => @hash(word))
+  for at, word in words {
+    ahead = at + prefetch_distance
+    if ahead < words.size {
+      words[ahead].prefetch(0)
+      @slots.prefetch(home(hashes[ahead], @slots.size))
+    }
+
+    _ = @add(word, hashes[at])
+  }
 }
 
 fn doubled(slots: [Slot]) -> List<Slot> {
