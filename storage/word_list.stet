@@ -10,14 +10,38 @@ pub const max_words = 1 << 31
 // Where a word starts. It ends where the next word in its chunk starts, or else with the chunk.
 type Place { chunk: u32, start: u32 }
 
-pub type WordList { full_chunks: List<Frozen<List<u8>>>, open_chunk: List<u8>, places: List<Place> }
+pub type WordList {
+  full_chunks: List<Frozen<List<u8>>>,
+  open_chunk: List<u8>,
+  places: List<Place>,
+  // The words as a plain list, for claims.
+  pub readonly contents: ProofOnly<List<List<u8>>> = proof_only([]),
+}
+  claim @full_chunks.size <= @places.size <= max_words, @contents.size == @places.size
+  claim every place in @places { place.chunk <= @full_chunks.size }
+  claim every j, later in @places {
+    every i in 0..j { @places[i].chunk <= later.chunk }
+  }
+  claim every index in 0..@places.size {
+    is_stored(@contents[index], index, @places, chunk_of(@places[index], @full_chunks, @open_chunk))
+  }
 
-pub fn WordList.new() -> WordList { WordList { full_chunks: [], open_chunk: [], places: [] } }
+pub fn WordList.new() -> WordList {
+  claim result.contents.size == 0
 
-pub fn WordList.size(self) -> Size { @places.size }
+  WordList { full_chunks: [], open_chunk: [], places: [] }
+}
+
+pub fn WordList.size(self) -> Size {
+  claim result == @contents.size
+
+  @places.size
+}
 
 pub fn WordList.word(self, index: Int) -> [u8] {
   require 0 <= index < @size()
+
+  claim result == @contents[index]
 
   place = @places[index]
   chunk = @chunk(place.chunk)
@@ -31,6 +55,8 @@ pub fn WordList.word(self, index: Int) -> [u8] {
 pub fn WordList.push(edit self, word: [u8]) {
   require @size() < max_words
 
+  claim @contents == old @contents + [word]
+
   if not @open_chunk.is_empty() and @open_chunk.size + word.size > chunk_size {
     @open_chunk.shrink_to_fit()
     @full_chunks.push(Frozen.of(@open_chunk.take()))
@@ -38,8 +64,22 @@ pub fn WordList.push(edit self, word: [u8]) {
 
   @places.push(Place { chunk: u32(@full_chunks.size), start: u32(@open_chunk.size) })
   @open_chunk.extend(word)
+  @contents = proof_only(@contents + [word])
 }
 
 fn WordList.chunk(self, index: u32) -> [u8] {
   if index == @full_chunks.size { @open_chunk } else { @full_chunks[index].value }
+}
+
+spec fn chunk_of(place: Place, full_chunks: [Frozen<List<u8>>], open_chunk: [u8]) -> [u8] {
+  if place.chunk < full_chunks.size { full_chunks[place.chunk].value } else { open_chunk }
+}
+
+spec fn is_stored(word: [u8], index: Int, places: [Place], chunk: [u8]) -> Bool {
+  require 0 <= index < places.size
+
+  start = places[index].start
+  is_last = index + 1 == places.size or places[index + 1].chunk != places[index].chunk
+  end = if is_last { chunk.size } else { places[index + 1].start }
+  start <= end <= chunk.size and chunk[start..end] == word
 }
