@@ -11,6 +11,7 @@ pub unique type Layer {
   // For each of `own_words`, this is false if it has only been interned as temporary.
   is_kept: List<Bool>,
 }
+  claim @own_words.key == @base.words.key
 
 // Starts a layer, in constant time. Neither the base nor any other layer sees what it adds.
 pub fn Base.new_layer(self) -> Layer uses Random {

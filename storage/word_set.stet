@@ -17,6 +17,12 @@ fn Slot.is_vacant(self) -> Bool { @index == vacant.index }
 
 // The table uses linear probing. Its size is a power of two, and it's at most three quarters full.
 pub type WordSet { pub readonly key: HashKey, words: WordList, slots: List<Slot> }
+  claim has_no_repeats(@words.contents)
+  claim @slots.size.is_power_of_two() and has_no_gaps(@slots)
+  claim every slot in @slots { slot.is_vacant() or slot.index < @words.contents.size }
+  claim every index, word in @words.contents {
+    any slot in @slots { slot.index == index and slot.hash == hash_of(@key, word) }
+  }
 
 // There is no index left for a new word.
 pub data Full {}
@@ -26,6 +32,8 @@ pub Full is Shown {
 }
 
 pub fn WordSet.new(key: HashKey) -> WordSet {
+  claim result.key == key, result.contents().size == 0
+
   WordSet { key, words: WordList.new(), slots: List.filled(8, vacant) }
 }
 
@@ -34,15 +42,31 @@ pub fn WordSet.size(self) -> Size { @words.size() }
 pub fn WordSet.word(self, index: Int) -> [u8] {
   require 0 <= index < @size()
 
+  claim result == @contents()[index]
+
   @words.word(index)
 }
 
 // The methods below take a word's hash, so that sets with the same key can share the work.
-pub fn WordSet.hash(self, word: [u8]) -> u32 { u32.wrap(siphash.siphash13(@key, 0, word)) }
+pub fn WordSet.hash(self, word: [u8]) -> u32 { hash_of(@key, word) }
+
+fn hash_of(key: HashKey, word: [u8]) -> u32 { u32.wrap(siphash.siphash13(key, 0, word)) }
 
 pub fn WordSet.find(self, word: [u8], hash: u32) -> Int? {
+  proved require hash == @hash(word)
+
+  claim (result is none) == not @contents().has(word)
+  claim if result is some(index) { 0 <= index < @size() and @contents()[index] == word }
+
   var at = home(hash, @slots.size)
   while not @slots[at].is_vacant() {
+    invariant 0 <= at < @slots.size
+    invariant every passed, other in @slots {
+      if is_between(home(hash, @slots.size), passed, at) {
+        not other.is_vacant() and (other.hash != hash or @contents()[other.index] != word)
+      }
+    }
+
     slot = @slots[at]
     if slot.hash == hash and @word(slot.index) == word { return slot.index }
     at = next(at, @slots.size)
@@ -54,6 +78,14 @@ pub fn WordSet.find(self, word: [u8], hash: u32) -> Int? {
 // Returns the word's index. It fails if the word is new and the set already has `limit` words.
 pub fn WordSet.add(edit self, word: [u8], hash: u32, limit: Int = max_words) -> Int fails Full {
   require limit <= max_words
+  proved require hash == @hash(word)
+
+  spec is_new = not (old self).contents().has(word)
+
+  claim fails == (is_new and (old self).size() >= limit)
+  claim @key == old @key
+  claim @contents() == (old self).contents() + if is_new and succeeds { [word] } else { [] }
+  claim if succeeds { 0 <= result < @size() and @contents()[result] == word }
 
   if @find(word, hash) is some(index) { return index }
   index = @size()
@@ -68,6 +100,18 @@ const prefetch_distance = 16
 
 // Adds each word in turn. A plain loop over `add` spends most of its time waiting for memory.
 pub fn WordSet.add_all(edit self, words: [[u8]]) fails Full {
+  spec all = (old self).contents() + words
+
+  claim @key == old @key
+  claim (old self).contents().is_prefix_of(@contents())
+  claim if succeeds {
+    every word in words { @contents().has(word) }
+  }
+
+  claim if has_no_repeats(all) {
+    if all.size > max_words { fails } else { succeeds and @contents() == all }
+  }
+
   hashes = parallel.map(words, word => @hash(word))
   for at, word in words {
     ahead = at + prefetch_distance
@@ -81,8 +125,18 @@ pub fn WordSet.add_all(edit self, words: [[u8]]) fails Full {
 }
 
 fn doubled(slots: [Slot]) -> List<Slot> {
+  proved require slots.size.is_power_of_two()
+
+  claim result.size == 2 * slots.size, result.size.is_power_of_two(), has_no_gaps(result)
+  claim every slot in slots { slot.is_vacant() or result.has(slot) }
+  claim every slot in result { slot.is_vacant() or slots.has(slot) }
+
   var larger = List.filled(2 * slots.size, vacant)
-  for slot in slots {
+  for at, slot in slots {
+    invariant larger.size == 2 * slots.size, has_no_gaps(larger)
+    invariant every i in 0..at { slots[i].is_vacant() or larger.has(slots[i]) }
+    invariant every moved in larger { moved.is_vacant() or slots.has(moved) }
+
     if not slot.is_vacant() { insert(edit larger, slot) }
   }
 
@@ -90,8 +144,20 @@ fn doubled(slots: [Slot]) -> List<Slot> {
 }
 
 fn insert(edit slots: [Slot], slot: Slot) {
+  proved require slots.size.is_power_of_two() and has_no_gaps(slots), not slot.is_vacant()
+
+  claim has_no_gaps(slots)
+  claim any i, was in old slots {
+    was.is_vacant() and slots == (old slots).with_item_at(i, slot)
+  }
+
   var at = home(slot.hash, slots.size)
-  while not slots[at].is_vacant() { at = next(at, slots.size) }
+  while not slots[at].is_vacant() {
+    invariant 0 <= at < slots.size and is_filled(slots, home(slot.hash, slots.size), at)
+
+    at = next(at, slots.size)
+  }
+
   slots[at] = slot
 }
 
@@ -100,4 +166,31 @@ fn home(hash: u32, size: Int) -> Int { Int(hash) & (size - 1) }
 
 fn next(at: Int, size: Int) -> Int {
   if at + 1 == size { 0 } else { at + 1 }
+}
+
+// The words as a plain list.
+pub spec fn WordSet.contents(self) -> [List<u8>] { @words.contents }
+
+pub spec fn has_no_repeats(words: [[u8]]) -> Bool {
+  every j in 0..words.size {
+    every i in 0..j { words[i] != words[j] }
+  }
+}
+
+// No search meets a vacant slot before the one that it's looking for.
+spec fn has_no_gaps(slots: [Slot]) -> Bool {
+  every at, slot in slots {
+    slot.is_vacant() or is_filled(slots, slot.hash % slots.size, at)
+  }
+}
+
+spec fn is_filled(slots: [Slot], start: Int, end: Int) -> Bool {
+  every at, slot in slots {
+    if is_between(start, at, end) { not slot.is_vacant() }
+  }
+}
+
+// Whether a search from `start` passes `at` before it reaches `end`, wrapping around if it has to.
+spec fn is_between(start: Int, at: Int, end: Int) -> Bool {
+  if start <= end { start <= at < end } else { start <= at or at < end }
 }
