@@ -19,6 +19,8 @@ fn Slot.is_vacant(self) -> Bool { @index == vacant.index }
 pub type WordSet { pub readonly key: HashKey, words: WordList, slots: List<Slot> }
   claim has_no_repeats(@words.contents)
   claim @slots.size.is_power_of_two() and has_no_gaps(@slots)
+  claim used(@slots) == @words.contents.size
+  claim @slots.size >= 8 and 4 * (@words.contents.size - 1) < 3 * @slots.size
   claim every slot in @slots { slot.is_vacant() or slot.index < @words.contents.size }
   claim every index, word in @words.contents {
     any slot in @slots { slot.index == index and slot.hash == hash_of(@key, word) }
@@ -57,9 +59,12 @@ pub fn WordSet.find(self, word: [u8], hash: u32) -> Int? {
 
   claim (result is none) == not @contents().has(word)
   claim if result is some(index) { 0 <= index < @size() and @contents()[index] == word }
+  claim terminates
 
+  spec gap = first_vacant(@slots)
   var at = home(hash, @slots.size)
   while not @slots[at].is_vacant() {
+    decreases distance(at, gap, @slots.size)
     invariant 0 <= at < @slots.size
     invariant every passed, other in @slots {
       if is_between(home(hash, @slots.size), passed, at) {
@@ -128,12 +133,13 @@ fn doubled(slots: [Slot]) -> List<Slot> {
   proved require slots.size.is_power_of_two()
 
   claim result.size == 2 * slots.size, result.size.is_power_of_two(), has_no_gaps(result)
+  claim used(result) == used(slots)
   claim every slot in slots { slot.is_vacant() or result.has(slot) }
   claim every slot in result { slot.is_vacant() or slots.has(slot) }
 
   var larger = List.filled(2 * slots.size, vacant)
   for at, slot in slots {
-    invariant larger.size == 2 * slots.size, has_no_gaps(larger)
+    invariant larger.size == 2 * slots.size, has_no_gaps(larger), used(larger) == used(slots[..at])
     invariant every i in 0..at { slots[i].is_vacant() or larger.has(slots[i]) }
     invariant every moved in larger { moved.is_vacant() or slots.has(moved) }
 
@@ -145,14 +151,18 @@ fn doubled(slots: [Slot]) -> List<Slot> {
 
 fn insert(edit slots: [Slot], slot: Slot) {
   proved require slots.size.is_power_of_two() and has_no_gaps(slots), not slot.is_vacant()
+  proved require used(slots) < slots.size
 
-  claim has_no_gaps(slots)
+  claim terminates
+  claim has_no_gaps(slots), used(slots) == used(old slots) + 1
   claim any i, was in old slots {
     was.is_vacant() and slots == (old slots).with_item_at(i, slot)
   }
 
+  spec gap = first_vacant(slots)
   var at = home(slot.hash, slots.size)
   while not slots[at].is_vacant() {
+    decreases distance(at, gap, slots.size)
     invariant 0 <= at < slots.size and is_filled(slots, home(slot.hash, slots.size), at)
 
     at = next(at, slots.size)
@@ -193,4 +203,17 @@ spec fn is_filled(slots: [Slot], start: Int, end: Int) -> Bool {
 // Whether a search from `start` passes `at` before it reaches `end`, wrapping around if it has to.
 spec fn is_between(start: Int, at: Int, end: Int) -> Bool {
   if start <= end { start <= at < end } else { start <= at or at < end }
+}
+
+spec fn used(slots: [Slot]) -> Int { slots.count(slot => not slot.is_vacant()) }
+
+spec fn first_vacant(slots: [Slot]) -> Int {
+  claim if used(slots) < slots.size { 0 <= result < slots.size and slots[result].is_vacant() }
+
+  slots.find_where(slot => slot.is_vacant()) else slots.size
+}
+
+// The steps that a search takes from `start` to `end`, in a table of this size.
+spec fn distance(start: Int, end: Int, size: Int) -> Int {
+  if start <= end { end - start } else { end + size - start }
 }
