@@ -4,9 +4,13 @@ part of interner
 
 // An interner that never changes. A copy shares all of its memory.
 pub type Base { lineage: Frozen<Lineage>, words: Frozen<WordSet> }
+  claim @lineage.size() == @words.size()
 
 // Turns the table into a base, in constant time. Its symbols stay valid there.
 pub fn Table.freeze(take self) -> Base {
+  claim result.contents() == (old self).contents()
+  claim every symbol: Symbol { result.has(symbol) == (old self).has(symbol) }
+
   lineage = Lineage { earlier: [], latest: Generation { stamp: @stamp, end: @size() } }
   Base { lineage: Frozen.of(lineage), words: Frozen.of(@words) }
 }
@@ -16,6 +20,9 @@ pub fn Base.size(self) -> Size { @words.size() }
 
 // Returns the word's symbol, if it has one.
 pub fn Base.find(self, word: [u8]) -> Symbol? {
+  claim (result is none) == not @contents().has(word)
+  claim if result is some(symbol) { @has(symbol) and @word(symbol) == word }
+
   @symbol_at(try @words.find(word, @words.hash(word)))
 }
 
@@ -30,6 +37,9 @@ pub fn Base.has(self, symbol: Symbol) -> Bool { @lineage.has(symbol) }
 
 // Returns the symbol's word, without copying it.
 pub fn Base.word(self, symbol: Symbol) -> [u8] fails ForeignSymbol {
+  claim fails == not @has(symbol)
+  claim if succeeds { result == @contents()[symbol.number] }
+
   if not @has(symbol) { fail ForeignSymbol { symbol } }
   @words.word(symbol.number)
 }
@@ -38,3 +48,6 @@ pub fn Base.word(self, symbol: Symbol) -> [u8] fails ForeignSymbol {
 pub fn Base.text(self, symbol: Symbol) -> Str fails ForeignSymbol | NotText {
   @word(symbol).utf8() else fail NotText { symbol }
 }
+
+// The words in the order of their numbers.
+pub spec fn Base.contents(self) -> [List<u8>] { @words.contents() }

@@ -3,7 +3,7 @@
 
 pub module
 
-part symbol, lineage, table, base, layer, merge
+part symbol, lineage, table, base, layer, merge, laws
 
 import ./storage/word_list { max_words }
 import ./storage/word_set { HashKey, WordSet }

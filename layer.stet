@@ -12,19 +12,39 @@ pub unique type Layer {
   is_kept: List<Bool>,
 }
   claim @own_words.key == @base.words.key
+  claim @is_kept.size == @own_words.size(), @base.size() + @own_words.size() <= max_words
+  claim every word in @own_words.contents() { not @base.contents().has(word) }
+  claim every method {
+    every symbol: Symbol {
+      if (old self).has(symbol) { @has(symbol) and @word(symbol) == (old self).word(symbol) }
+    }
+  }
 
 // Starts a layer, in constant time. Neither the base nor any other layer sees what it adds.
 pub fn Base.new_layer(self) -> Layer uses Random {
+  claim identical(result.base, self), result.size() == @size()
+  claim every symbol: Symbol {
+    if @has(symbol) { result.word(symbol) == @word(symbol) }
+  }
+
   // With the base's key, one hash of a word serves to search both.
   Layer { base: self, stamp: Stamp.random(), own_words: WordSet.new(@words.key), is_kept: [] }
 }
 
 // Returns the word's symbol, which is the base's if the base has the word. A merge will keep it.
-pub fn Layer.intern(edit self, word: [u8]) -> Symbol fails Full { @add(word, keep: true) }
+pub fn Layer.intern(edit self, word: [u8]) -> Symbol fails Full {
+  claim fails == ((old self).find(word) is none and (old self).size() == max_words)
+  claim if succeeds { @has(result) and @word(result) == word }
+
+  @add(word, keep: true)
+}
 
 // Returns the same symbol as `intern`, but doesn't ask a merge to keep the word. It's left out
 // unless the base has it, or one of the merged layers has also called `intern` with it.
 pub fn Layer.intern_temporary(edit self, word: [u8]) -> Symbol fails Full {
+  claim fails == ((old self).find(word) is none and (old self).size() == max_words)
+  claim if succeeds { @has(result) and @word(result) == word }
+
   @add(word, keep: false)
 }
 
@@ -41,6 +61,9 @@ pub fn Layer.size(self) -> Size { @base.size() + @own_words.size() }
 
 // Returns the word's symbol if the layer or its base has one, and never adds it.
 pub fn Layer.find(self, word: [u8]) -> Symbol? {
+  claim (result is none) == not @contents().has(word)
+  claim if result is some(symbol) { @has(symbol) and @word(symbol) == word }
+
   hash = @own_words.hash(word)
   if @base.words.find(word, hash) is some(number) { return @symbol_at(number) }
   index = try @own_words.find(word, hash)
@@ -58,6 +81,9 @@ pub fn Layer.has(self, symbol: Symbol) -> Bool { @symbol_at(symbol.number) == sy
 
 // Returns the symbol's word, without copying it.
 pub fn Layer.word(self, symbol: Symbol) -> [u8] fails ForeignSymbol {
+  claim fails == not @has(symbol)
+  claim if succeeds { result == @contents()[symbol.number] }
+
   if symbol.number < @base.size() { return @base.word(symbol) }
   if not @has(symbol) { fail ForeignSymbol { symbol } }
   @own_words.word(symbol.number - @base.size())
@@ -67,3 +93,6 @@ pub fn Layer.word(self, symbol: Symbol) -> [u8] fails ForeignSymbol {
 pub fn Layer.text(self, symbol: Symbol) -> Str fails ForeignSymbol | NotText {
   @word(symbol).utf8() else fail NotText { symbol }
 }
+
+// The words in the order of their numbers, including the base's.
+pub spec fn Layer.contents(self) -> [List<u8>] { @base.contents() + @own_words.contents() }

@@ -7,10 +7,16 @@ part of interner
 type Generation { stamp: Stamp, end: Size }
 
 type Lineage { earlier: List<Generation>, latest: Generation }
+  claim @latest.end <= max_words
+  claim every j, generation in @earlier {
+    generation.end <= @latest.end and every i in 0..j { @earlier[i].end <= generation.end }
+  }
 
 fn Lineage.size(self) -> Size { @latest.end }
 
 fn Lineage.followed_by(self, latest: Generation) -> Lineage {
+  proved require @size() <= latest.end <= max_words
+
   Lineage { earlier: @earlier + [@latest], latest }
 }
 

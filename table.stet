@@ -5,6 +5,11 @@ part of interner
 // An interner with one owner. It can't be copied, since the two copies could then give the same
 // symbol to different words.
 pub unique type Table { stamp: Stamp, words: WordSet }
+  claim every method {
+    every symbol: Symbol {
+      if (old self).has(symbol) { @has(symbol) and @word(symbol) == (old self).word(symbol) }
+    }
+  }
 
 pub fn Table.new() -> Table uses Random {
   var key: HashKey = [0; 16]
@@ -14,6 +19,9 @@ pub fn Table.new() -> Table uses Random {
 
 // Returns the word's symbol. A new word is stored, and gets the next number.
 pub fn Table.intern(edit self, word: [u8]) -> Symbol fails Full {
+  claim fails == ((old self).find(word) is none and (old self).size() == max_words)
+  claim if succeeds { @has(result) and @word(result) == word }
+
   @stamp.symbol(@words.add(word, @words.hash(word)))
 }
 
@@ -22,6 +30,9 @@ pub fn Table.size(self) -> Size { @words.size() }
 
 // Returns the word's symbol if it has one, and never adds it.
 pub fn Table.find(self, word: [u8]) -> Symbol? {
+  claim (result is none) == not @contents().has(word)
+  claim if result is some(symbol) { @has(symbol) and @word(symbol) == word }
+
   @symbol_at(try @words.find(word, @words.hash(word)))
 }
 
@@ -36,6 +47,9 @@ pub fn Table.has(self, symbol: Symbol) -> Bool { @symbol_at(symbol.number) == sy
 
 // Returns the symbol's word, without copying it.
 pub fn Table.word(self, symbol: Symbol) -> [u8] fails ForeignSymbol {
+  claim fails == not @has(symbol)
+  claim if succeeds { result == @contents()[symbol.number] }
+
   if not @has(symbol) { fail ForeignSymbol { symbol } }
   @words.word(symbol.number)
 }
@@ -44,3 +58,6 @@ pub fn Table.word(self, symbol: Symbol) -> [u8] fails ForeignSymbol {
 pub fn Table.text(self, symbol: Symbol) -> Str fails ForeignSymbol | NotText {
   @word(symbol).utf8() else fail NotText { symbol }
 }
+
+// The words in the order of their numbers.
+pub spec fn Table.contents(self) -> [List<u8>] { @words.contents() }

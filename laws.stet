@@ -1,0 +1,45 @@
+// Rules that compare several calls. Nothing here is compiled.
+
+part of interner
+
+pub proof fn equal_in_a_table(names: Table, a: Symbol, b: Symbol) {
+  require names.has(a), names.has(b)
+
+  claim (a == b) == (names.word(a) == names.word(b))
+}
+
+pub proof fn equal_in_a_base(base: Base, a: Symbol, b: Symbol) {
+  require base.has(a), base.has(b)
+
+  claim (a == b) == (base.word(a) == base.word(b))
+}
+
+pub proof fn equal_in_a_layer(layer: Layer, a: Symbol, b: Symbol) {
+  require layer.has(a), layer.has(b)
+
+  claim (a == b) == (layer.word(a) == layer.word(b))
+}
+
+// A layer rejects any symbol that wasn't stamped by it or by one of its ancestors.
+pub proof fn layer_rejects_strangers(layer: Layer, symbol: Symbol) {
+  require symbol.stamp != layer.stamp, not layer.base.lineage.has_stamp(symbol.stamp)
+
+  claim not layer.has(symbol)
+}
+
+pub proof fn base_rejects_strangers(base: Base, symbol: Symbol) {
+  require not base.lineage.has_stamp(symbol.stamp)
+
+  claim not base.has(symbol)
+}
+
+// Two layers of one base have only its symbols in common.
+pub proof fn siblings_share_only_the_base(ours: Layer, theirs: Layer, symbol: Symbol) {
+  require identical(ours.base, theirs.base), ours.stamp != theirs.stamp
+
+  claim (ours.has(symbol) and theirs.has(symbol)) == ours.base.has(symbol)
+}
+
+spec fn Lineage.has_stamp(self, stamp: Stamp) -> Bool {
+  @latest.stamp == stamp or any generation in @earlier { generation.stamp == stamp }
+}
