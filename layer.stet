@@ -14,6 +14,7 @@ pub unique type Layer {
   claim @own_words.key == @base.words.key
   claim @is_kept.size == @own_words.size(), @base.size() + @own_words.size() <= max_words
   claim every word in @own_words.contents() { not @base.contents().has(word) }
+  claim every method { identical(@base, old @base) and @stamp == old @stamp }
   claim every method {
     every symbol: Symbol {
       if (old self).has(symbol) { @has(symbol) and @word(symbol) == (old self).word(symbol) }
@@ -35,6 +36,8 @@ pub fn Base.new_layer(self) -> Layer uses Random {
 pub fn Layer.intern(edit self, word: [u8]) -> Symbol fails Full {
   claim fails == ((old self).find(word) is none and (old self).size() == max_words)
   claim if succeeds { @has(result) and @word(result) == word }
+  claim if succeeds { @keeps(word) or @base.contents().has(word) }
+  claim every other: List<u8> { other == word or @keeps(other) == (old self).keeps(other) }
 
   @add(word, keep: true)
 }
@@ -44,6 +47,7 @@ pub fn Layer.intern(edit self, word: [u8]) -> Symbol fails Full {
 pub fn Layer.intern_temporary(edit self, word: [u8]) -> Symbol fails Full {
   claim fails == ((old self).find(word) is none and (old self).size() == max_words)
   claim if succeeds { @has(result) and @word(result) == word }
+  claim every other: List<u8> { @keeps(other) == (old self).keeps(other) }
 
   @add(word, keep: false)
 }
@@ -96,3 +100,8 @@ pub fn Layer.text(self, symbol: Symbol) -> Str fails ForeignSymbol | NotText {
 
 // The words in the order of their numbers, including the base's.
 pub spec fn Layer.contents(self) -> [List<u8>] { @base.contents() + @own_words.contents() }
+
+// Whether the layer brings this word to a merge.
+pub spec fn Layer.keeps(self, word: [u8]) -> Bool {
+  any index, own in @own_words.contents() { own == word and @is_kept[index] }
+}

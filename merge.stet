@@ -22,6 +22,16 @@ pub ForeignLayer is Shown {
 // This base and the layers are left as they were. The new base shares this one's full chunks of
 // bytes, but copies its index, so merge many layers at a time.
 pub fn Base.merge(self, layers: [Layer]) -> Merged fails ForeignLayer | Full {
+  spec are_ours = every layer in layers { identical(layer.base, self) }
+
+  claim if are_ours and @size() + layers.sum(layer => layer.is_kept.size) <= max_words { succeeds }
+  claim if succeeds { result.base.extends(self) }
+  claim if succeeds {
+    every word: List<u8> {
+      result.base.contents().has(word) == (@contents().has(word) or any_keeps(layers, word))
+    }
+  }
+
   // Even a layer of an earlier base is refused. Otherwise jobs could be merged as they finish, and
   // the numbering would depend on which came first.
   if layers.find_where(layer => layer.base.lineage != @lineage) is some(index) {
@@ -34,9 +44,22 @@ pub fn Base.merge(self, layers: [Layer]) -> Merged fails ForeignLayer | Full {
 
 // Returns the words that the layers bring to a merge, in order and with no repeats.
 fn new_words(layers: [Layer]) -> List<[u8]> {
+  claim result.size <= layers.sum(layer => layer.is_kept.size)
+  claim every word in result { any_keeps(layers, word) }
+  claim every layer in layers { layer.is_listed(result, layer.is_kept.size) }
+
   var words = List<[u8]>()
-  for layer in layers {
+  for at, layer in layers {
+    invariant words.size <= layers[..at].sum(done => done.is_kept.size)
+    invariant every word in words { any_keeps(layers, word) }
+    invariant every i in 0..at { layers[i].is_listed(words, layers[i].is_kept.size) }
+
+    spec earlier = words
     for index, is_kept in layer.is_kept {
+      invariant earlier.is_prefix_of(words), words.size <= earlier.size + index
+      invariant every word in words { any_keeps(layers, word) }
+      invariant layer.is_listed(words, index)
+
       if is_kept { words.push(layer.own_words.word(index)) }
     }
   }
@@ -47,6 +70,16 @@ fn new_words(layers: [Layer]) -> List<[u8]> {
 }
 
 fn Base.extended(self, additions: [[u8]]) -> Base fails Full {
+  claim if @size() + additions.size <= max_words { succeeds }
+  claim if succeeds { result.extends(self) }
+  claim if succeeds {
+    every word in additions { result.contents().has(word) }
+  }
+
+  claim if succeeds {
+    every word in result.contents() { @contents().has(word) or additions.has(word) }
+  }
+
   if additions.is_empty() { return self }
   var words = @words.value
   words.add_all(additions)
@@ -106,3 +139,21 @@ pub fn Translation.translate_number(self, number: Int) -> u32? {
 
 // Returns the size that the layer had when it was merged.
 pub fn Translation.size(self) -> Int { @lineage.size() + @new_symbols.size }
+
+// Each of the older base's symbols is valid here too, with the same number and the same word.
+pub spec fn Base.extends(self, older: Base) -> Bool {
+  older.contents().is_prefix_of(@contents()) and every symbol: Symbol {
+    if older.has(symbol) { @has(symbol) }
+  }
+}
+
+pub spec fn any_keeps(layers: [Layer], word: [u8]) -> Bool {
+  any layer in layers { layer.keeps(word) }
+}
+
+// Whether the list has each kept word among the layer's first `count`.
+spec fn Layer.is_listed(self, words: [[u8]], count: Int) -> Bool {
+  every index, own in @own_words.contents() {
+    if index < count and @is_kept[index] { words.has(own) }
+  }
+}

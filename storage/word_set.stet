@@ -108,11 +108,13 @@ pub fn WordSet.add_all(edit self, words: [[u8]]) fails Full {
   spec all = (old self).contents() + words
 
   claim @key == old @key
+  claim if all.size <= max_words { succeeds }
   claim (old self).contents().is_prefix_of(@contents())
   claim if succeeds {
     every word in words { @contents().has(word) }
   }
 
+  claim every word in @contents() { (old self).contents().has(word) or words.has(word) }
   claim if has_no_repeats(all) {
     if all.size > max_words { fails } else { succeeds and @contents() == all }
   }
