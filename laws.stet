@@ -40,6 +40,21 @@ pub proof fn siblings_share_only_the_base(ours: Layer, theirs: Layer, symbol: Sy
   claim (ours.has(symbol) and theirs.has(symbol)) == ours.base.has(symbol)
 }
 
+// Merging the same layers in any order gives the same base, and so the same numbers and symbols.
+pub proof fn merge_ignores_order(base: Base, layers: [Layer], reordered: [Layer]) {
+  require is_permutation(layers, reordered)
+
+  claim if base.merge(layers) returns first and base.merge(reordered) returns second {
+    identical(first.base, second.base)
+  }
+
+  if new_words(layers) returns first_words and new_words(reordered) returns second_words {
+    prove every word in first_words { any_keeps(reordered, word) and second_words.has(word) }
+    prove every word in second_words { any_keeps(layers, word) and first_words.has(word) }
+    same_members_sorted(first_words, second_words, (a, b) => a < b)
+  }
+}
+
 spec fn Lineage.has_stamp(self, stamp: Stamp) -> Bool {
   @latest.stamp == stamp or any generation in @earlier { generation.stamp == stamp }
 }

@@ -45,6 +45,7 @@ pub fn Base.merge(self, layers: [Layer]) -> Merged fails ForeignLayer | Full {
 // Returns the words that the layers bring to a merge, in order and with no repeats.
 fn new_words(layers: [Layer]) -> List<[u8]> {
   claim result.size <= layers.sum(layer => layer.is_kept.size)
+  claim result.strictly_sorted((a, b) => a < b)
   claim every word in result { any_keeps(layers, word) }
   claim every layer in layers { layer.is_listed(result, layer.is_kept.size) }
 
