@@ -55,6 +55,26 @@ pub proof fn merge_ignores_order(base: Base, layers: [Layer], reordered: [Layer]
   }
 }
 
+// A job's symbol translates to one for the same word, and to none only if it was temporary.
+pub proof fn translation_keeps_words(base: Base, layers: [Layer], job: Size, symbol: Symbol) {
+  require job < layers.size, identical(layers[job].base, base), layers[job].has(symbol)
+
+  claim if base.merge(layers) returns merged {
+    match merged.translations[job].translate(symbol) {
+      some(translated) => merged.base.word(translated) == layers[job].word(symbol)
+      none => not base.has(symbol) and not layers[job].keeps(layers[job].word(symbol))
+    }
+  }
+}
+
+pub proof fn translation_rejects_strangers(base: Base, layers: [Layer], job: Size, symbol: Symbol) {
+  require job < layers.size
+
+  claim if base.merge(layers) returns merged {
+    if merged.translations[job].translate(symbol) returns _ { layers[job].has(symbol) }
+  }
+}
+
 spec fn Lineage.has_stamp(self, stamp: Stamp) -> Bool {
   @latest.stamp == stamp or any generation in @earlier { generation.stamp == stamp }
 }

@@ -25,7 +25,10 @@ pub fn Base.merge(self, layers: [Layer]) -> Merged fails ForeignLayer | Full {
   spec are_ours = every layer in layers { identical(layer.base, self) }
 
   claim if are_ours and @size() + layers.sum(layer => layer.is_kept.size) <= max_words { succeeds }
-  claim if succeeds { result.base.extends(self) }
+  claim if succeeds {
+    result.base.extends(self) and result.translations.size == layers.size
+  }
+
   claim if succeeds {
     every word: List<u8> {
       result.base.contents().has(word) == (@contents().has(word) or any_keeps(layers, word))
