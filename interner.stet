@@ -1,9 +1,14 @@
 // Swaps words for small numbers, and stores each distinct word once. A word is any sequence of
 // bytes, and text can be passed as one.
+//
+// Fill a Table, and freeze it into a Base. Give each job a Layer of that base. When they've all
+// finished, merge the layers to get a new Base, and a Translation for each job's symbols.
 
 pub module
 
 part symbol, lineage, table, base, layer, merge, laws
+
+must not panic
 
 import ./storage/word_list { max_words }
 import ./storage/word_set { HashKey, WordSet }

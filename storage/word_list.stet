@@ -68,6 +68,8 @@ pub fn WordList.push(edit self, word: [u8]) {
 }
 
 fn WordList.chunk(self, index: u32) -> [u8] {
+  require index <= @full_chunks.size
+
   if index == @full_chunks.size { @open_chunk } else { @full_chunks[index].value }
 }
 

@@ -174,9 +174,9 @@ fn insert(edit slots: [Slot], slot: Slot) {
 }
 
 // Where the search for a hash starts, in a table of this size.
-fn home(hash: u32, size: Int) -> Int { Int(hash) & (size - 1) }
+fn home(hash: u32, size: Size) -> Int { Int(hash) & (size - 1) }
 
-fn next(at: Int, size: Int) -> Int {
+fn next(at: Size, size: Size) -> Int {
   if at + 1 == size { 0 } else { at + 1 }
 }
 
