@@ -129,11 +129,17 @@ pub fn Translation.translate(self, symbol: Symbol) -> Symbol? fails ForeignSymbo
   @new_symbols[index]
 }
 
-// Translates a bare number, for data that stores those in place of symbols. It returns none for a
-// temporary word's number, and can't tell whether a number came from another layer.
-pub fn Translation.translate_number(self, number: Int) -> u32? {
-  require 0 <= number < @size()
+// The layer had no symbol with this number when it was merged.
+pub data UnknownNumber { number: Int }
 
+pub UnknownNumber is Shown {
+  fn text(self) -> LogLine { "the merged layer had no symbol #{@number}" }
+}
+
+// Translates a bare number, for data that stores those in place of symbols. It returns none for a
+// temporary word's number, and can't tell whether a number in range came from another layer.
+pub fn Translation.translate_number(self, number: Int) -> u32? fails UnknownNumber {
+  if not 0 <= number < @size() { fail UnknownNumber { number } }
   if number < @lineage.size() {
     u32(number)
   } else {

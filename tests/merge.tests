@@ -1,4 +1,4 @@
-import interner { ForeignLayer, ForeignSymbol }
+import interner { ForeignLayer, ForeignSymbol, UnknownNumber }
 import ./helpers { base_of, layer_of, words_of }
 
 test "new words follow the base's, in the order of their bytes" {
@@ -100,4 +100,5 @@ test "bare numbers translate as their symbols do" {
   translation = base.merge([layer]).translations[0]
   numbers = List.filled_by(translation.size(), number => translation.translate_number(number))
   expect numbers == [0, 2, 1, none]
+  expect translation.translate_number(each(-1, 4, Int.max_value())) fails UnknownNumber { .. }
 }
