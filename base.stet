@@ -16,7 +16,11 @@ pub fn Table.freeze(take self) -> Base {
 }
 
 // Returns the number of distinct words.
-pub fn Base.size(self) -> Size { @words.size() }
+pub fn Base.size(self) -> Size {
+  claim result == @contents().size
+
+  @words.size()
+}
 
 // Returns the word's symbol, if it has one.
 pub fn Base.find(self, word: [u8]) -> Symbol? {
@@ -29,6 +33,9 @@ pub fn Base.find(self, word: [u8]) -> Symbol? {
 // Returns the symbol that has this number here. A bare number doesn't say where it came from, so
 // one from an unrelated interner isn't rejected.
 pub fn Base.symbol_at(self, number: Int) -> Symbol? {
+  claim (result is none) == not 0 <= number < @size()
+  claim if result is some(symbol) { symbol.number == number }
+
   if 0 <= number < @size() { @lineage.symbol(number) } else { none }
 }
 

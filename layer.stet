@@ -61,7 +61,11 @@ fn Layer.add(edit self, word: [u8], keep: Bool) -> Symbol fails Full {
 }
 
 // Returns the number of distinct words, including the base's.
-pub fn Layer.size(self) -> Size { @base.size() + @own_words.size() }
+pub fn Layer.size(self) -> Size {
+  claim result == @contents().size
+
+  @base.size() + @own_words.size()
+}
 
 // Returns the word's symbol if the layer or its base has one, and never adds it.
 pub fn Layer.find(self, word: [u8]) -> Symbol? {
@@ -77,6 +81,9 @@ pub fn Layer.find(self, word: [u8]) -> Symbol? {
 // Returns the symbol that has this number here. A bare number doesn't say where it came from, so
 // one from an unrelated interner isn't rejected.
 pub fn Layer.symbol_at(self, number: Int) -> Symbol? {
+  claim (result is none) == not 0 <= number < @size()
+  claim if result is some(symbol) { symbol.number == number }
+
   if @base.size() <= number < @size() { @stamp.symbol(number) } else { @base.symbol_at(number) }
 }
 

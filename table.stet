@@ -26,7 +26,11 @@ pub fn Table.intern(edit self, word: [u8]) -> Symbol fails Full {
 }
 
 // Returns the number of distinct words.
-pub fn Table.size(self) -> Size { @words.size() }
+pub fn Table.size(self) -> Size {
+  claim result == @contents().size
+
+  @words.size()
+}
 
 // Returns the word's symbol if it has one, and never adds it.
 pub fn Table.find(self, word: [u8]) -> Symbol? {
@@ -39,6 +43,9 @@ pub fn Table.find(self, word: [u8]) -> Symbol? {
 // Returns the symbol that has this number here. A bare number doesn't say where it came from, so
 // one from an unrelated interner isn't rejected.
 pub fn Table.symbol_at(self, number: Int) -> Symbol? {
+  claim (result is none) == not 0 <= number < @size()
+  claim if result is some(symbol) { symbol.number == number }
+
   if 0 <= number < @size() { @stamp.symbol(number) } else { none }
 }
 
