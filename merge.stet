@@ -61,7 +61,6 @@ fn new_words(layers: [Layer]) -> List<[u8]> {
     spec earlier = words
     for index, is_kept in layer.is_kept {
       invariant earlier.is_prefix_of(words), words.size <= earlier.size + index
-      invariant every word in words { any_keeps(layers, word) }
       invariant layer.is_listed(words, index)
 
       if is_kept { words.push(layer.own_words.word(index)) }

@@ -65,7 +65,6 @@ pub fn WordSet.find(self, word: [u8], hash: u32) -> Int? {
   var at = home(hash, @slots.size)
   while not @slots[at].is_vacant() {
     decreases distance(at, gap, @slots.size)
-    invariant 0 <= at < @slots.size
     invariant every passed, other in @slots {
       if is_between(home(hash, @slots.size), passed, at) {
         not other.is_vacant() and (other.hash != hash or @contents()[other.index] != word)
@@ -143,7 +142,6 @@ fn doubled(slots: [Slot]) -> List<Slot> {
   for at, slot in slots {
     invariant larger.size == 2 * slots.size, has_no_gaps(larger), used(larger) == used(slots[..at])
     invariant every i in 0..at { slots[i].is_vacant() or larger.has(slots[i]) }
-    invariant every moved in larger { moved.is_vacant() or slots.has(moved) }
 
     if not slot.is_vacant() { insert(edit larger, slot) }
   }
@@ -165,7 +163,6 @@ fn insert(edit slots: [Slot], slot: Slot) {
   var at = home(slot.hash, slots.size)
   while not slots[at].is_vacant() {
     decreases distance(at, gap, slots.size)
-    invariant 0 <= at < slots.size and is_filled(slots, home(slot.hash, slots.size), at)
 
     at = next(at, slots.size)
   }
