@@ -93,7 +93,9 @@ fn Base.extended(self, additions: [[u8]]) -> Base fails Full {
 // This is a hash and not a random stamp, so that merges which add the same words to the same base
 // give equal symbols, as well as equal numbers.
 fn Base.next_stamp(self, words: WordSet) -> Stamp {
-  var digest = @lineage.latest.stamp.bits()
+  // The bits are flipped so that this doesn't simply continue the previous merge's hash, which
+  // would give two merges in a row the same stamp as a single merge of all their words.
+  var digest = ~@lineage.latest.stamp.bits()
   for number in @size()..words.size() {
     digest = siphash.siphash13(words.key, digest, words.word(number))
   }

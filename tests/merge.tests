@@ -102,3 +102,11 @@ test "bare numbers translate as their symbols do" {
   expect numbers == [0, 2, 1, none]
   expect translation.translate_number(each(-1, 4, Int.max_value())) fails UnknownNumber { .. }
 }
+
+test "adding two words in one merge, and one in each of two, makes separate branches" {
+  base = base_of("")
+  together = base.merge([layer_of(base, "a b")]).base
+  halfway = base.merge([layer_of(base, "a")]).base
+  apart = halfway.merge([layer_of(halfway, "b")]).base
+  expect together.word(try apart.find(each("a", "b"))) fails ForeignSymbol { .. }
+}
