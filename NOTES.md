@@ -12,3 +12,11 @@
 4. Merging the same layers in any order gives the same numbering.
 5. A merge loses no word that a job kept, and adds no other. A translated symbol means the same word as before.
 6. A symbol from an unrelated layer is rejected, and never read as some other word.
+
+## Other rules
+- A table and a layer number their words in the order that they arrive. The empty word is a word like any other.
+- A job's temporary symbol translates to none even if another job kept the word, so that its mistakes don't depend on other jobs' input.
+- A base word can't be made temporary.
+- A merge leaves the old base and the layers usable. A word that a layer adds afterward isn't in its translation.
+- Merges that add the same words to the same base give the same base, and one that adds nothing gives the old base. Merges that add different words reject each other's new symbols.
+- Translating a new symbol a second time is rejected.
