@@ -67,6 +67,27 @@ pub proof fn translation_keeps_words(base: Base, layers: [Layer], job: Size, sym
   }
 }
 
+// A job's temporary word translates to none, whatever the other jobs kept.
+pub proof fn translation_drops_temporaries(base: Base, layers: [Layer], job: Size, symbol: Symbol) {
+  require job < layers.size, identical(layers[job].base, base), layers[job].has(symbol)
+  require not base.has(symbol), not layers[job].keeps(layers[job].word(symbol))
+
+  claim if base.merge(layers) returns merged { merged.translations[job].translate(symbol) is none }
+}
+
+// A translation takes exactly the layer's numbers, and each translates as its symbol does.
+pub proof fn numbers_translate_as_symbols(base: Base, layers: [Layer], job: Size, number: Int) {
+  require job < layers.size
+
+  claim if base.merge(layers) returns merged {
+    translation = merged.translations[job]
+    translation.size() == layers[job].size() and match layers[job].symbol_at(number) {
+      some(symbol) => translation.translate_number(number) == translation.translate(symbol)?.number
+      none => translation.translate_number(number) fails UnknownNumber { .. }
+    }
+  }
+}
+
 pub proof fn translation_rejects_strangers(base: Base, layers: [Layer], job: Size, symbol: Symbol) {
   require job < layers.size
 

@@ -41,7 +41,10 @@ fn main() {
   for job, translation in merged.translations {
     for i, symbol in symbols[job] {
       n = job * overlap + i
-      match translation.translate(symbol) {
+      translated = translation.translate(symbol)
+      number = translation.translate_number(symbol.number)
+      ensure(number == translated?.number, "a bare number translates as its symbol does")
+      match translated {
         some(kept) => ensure(merged.base.text(kept) == word_for(n), "a translation keeps the word")
         none => ensure(is_temporary(n), "no kept word is lost")
       }

@@ -36,3 +36,23 @@ test "a word that only another job keeps is merged, but isn't translated for thi
   expect words_of(merged.base).join(" ") == "a"
   expect merged.translations[0].translate(scratch) is none
 }
+
+test "in large layers too, each job's translation has just the words that it kept" {
+  base = base_of("if")
+  var layers = [base.new_layer(), base.new_layer()]
+  words = List.filled_by(70_000, n => n.zero_pad(5))
+  for n, word in words {
+    _ = layers[n % 2].intern(word)
+    _ = layers[1 - n % 2].intern_temporary(word)
+  }
+
+  // The words arrived in the order of their bytes, so the merge leaves their numbers alone.
+  for job, translation in base.merge(layers).translations {
+    for n in 0..words.size {
+      symbol = try layers[job].symbol_at(base.size() + n)
+      expected: u32? = if n % 2 == job { symbol.number } else { none }
+      expect translation.translate(symbol)?.number == expected
+      expect translation.translate_number(symbol.number) == expected
+    }
+  }
+}
