@@ -35,6 +35,17 @@ pub fn Base.merge(self, layers: [Layer]) -> Merged fails ForeignLayer | Full {
     }
   }
 
+  // No layer is merged that knows other base symbols than these, and a refusal names the culprit.
+  claim if succeeds {
+    every layer in layers {
+      every symbol: Symbol { layer.base.has(symbol) == @has(symbol) }
+    }
+  }
+
+  claim if fails ForeignLayer { index } {
+    0 <= index < layers.size and not identical(layers[index].base, self)
+  }
+
   // Even a layer of an earlier base is refused. Otherwise jobs could be merged as they finish, and
   // the numbering would depend on which came first.
   if layers.find_where(layer => layer.base.lineage != @lineage) is some(index) {

@@ -87,6 +87,18 @@ test "a layer of an unrelated, an earlier or a later base is refused" {
   expect base.merge([later.new_layer()]) fails ForeignLayer { index: 0 }
 }
 
+test "a layer of a sibling branch is refused, though the two have the same size" {
+  base = base_of("if")
+  left = base.merge([layer_of(base, "a z")]).base
+  right = base.merge([layer_of(base, "b z")]).base
+
+  // This job's "b" is in its base and not in its layer, so merging it would lose the word.
+  var layers = List.filled_by(100, _ => left.new_layer())
+  at = each(0, 1, 99)
+  layers[at] = layer_of(right, "b")
+  expect left.merge(layers) fails ForeignLayer { index } and index == at
+}
+
 test "a merge that adds nothing gives the same base" {
   base = base_of("if")
   merged = base.merge(List.filled_by(each(0, 2), _ => layer_of(base, "if")))
