@@ -11,7 +11,7 @@ part symbol, lineage, table, base, layer, merge, laws
 must not panic
 
 import ./storage/word_list { max_words }
-import ./storage/word_set { HashKey, WordSet }
+import ./storage/word_set { HashKey, WordSet, has_no_repeats }
 
 // A table, a base, or a layer together with its base, would have more than 2^31 words.
 pub type Full = word_set.Full

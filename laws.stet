@@ -40,10 +40,31 @@ pub proof fn siblings_share_only_the_base(ours: Layer, theirs: Layer, symbol: Sy
   claim (ours.has(symbol) and theirs.has(symbol)) == ours.base.has(symbol)
 }
 
+// A merge numbers its new words in the order of their bytes, and fails only if they don't fit. A
+// word that several layers kept counts once, and a temporary one doesn't count.
+pub proof fn merge_appends_in_byte_order(base: Base, layers: [Layer]) {
+  require every layer in layers { identical(layer.base, base) }
+
+  claim if new_words(layers) returns added {
+    if base.size() + added.size <= max_words {
+      base.merge(layers).base.contents() == base.contents() + added
+    } else {
+      base.merge(layers) fails Full {}
+    }
+  }
+
+  if new_words(layers) returns added {
+    prove every word in added { any_keeps(layers, word) and not base.contents().has(word) }
+    prove has_no_repeats(added)
+    prove has_no_repeats(base.contents() + added)
+  }
+}
+
 // Merging the same layers in any order gives the same base, and so the same numbers and symbols.
 pub proof fn merge_ignores_order(base: Base, layers: [Layer], reordered: [Layer]) {
   require is_permutation(layers, reordered)
 
+  claim (base.merge(layers) succeeds) == (base.merge(reordered) succeeds)
   claim if base.merge(layers) returns first and base.merge(reordered) returns second {
     identical(first.base, second.base)
   }

@@ -84,6 +84,8 @@ fn new_words(layers: [Layer]) -> List<[u8]> {
 }
 
 fn Base.extended(self, additions: [[u8]]) -> Base fails Full {
+  spec all = @contents() + additions
+
   claim if @size() + additions.size <= max_words { succeeds }
   claim if succeeds { result.extends(self) }
   claim if succeeds {
@@ -92,6 +94,10 @@ fn Base.extended(self, additions: [[u8]]) -> Base fails Full {
 
   claim if succeeds {
     every word in result.contents() { @contents().has(word) or additions.has(word) }
+  }
+
+  claim if has_no_repeats(all) {
+    if all.size > max_words { fails } else { succeeds and result.contents() == all }
   }
 
   if additions.is_empty() { return self }
