@@ -53,6 +53,10 @@ pub fn Base.word(self, symbol: Symbol) -> [u8] fails ForeignSymbol {
 
 // Returns the symbol's word as text, without copying it.
 pub fn Base.text(self, symbol: Symbol) -> Str fails ForeignSymbol | NotText {
+  claim (fails ForeignSymbol { .. }) == not @has(symbol)
+  claim (fails NotText { .. }) == (@has(symbol) and @word(symbol).utf8() is none)
+  claim if succeeds { result.bytes == @word(symbol) }
+
   @word(symbol).utf8() else fail NotText { symbol }
 }
 

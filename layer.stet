@@ -36,6 +36,8 @@ pub fn Base.new_layer(self) -> Layer uses Random {
 pub fn Layer.intern(edit self, word: [u8]) -> Symbol fails Full {
   claim fails == ((old self).find(word) is none and (old self).size() == max_words)
   claim if succeeds { @has(result) and @word(result) == word }
+  claim @contents() == after_interning((old self).contents(), word)
+  claim terminates
   claim if succeeds { @keeps(word) or @base.contents().has(word) }
   claim every other: List<u8> { other == word or @keeps(other) == (old self).keeps(other) }
 
@@ -47,6 +49,8 @@ pub fn Layer.intern(edit self, word: [u8]) -> Symbol fails Full {
 pub fn Layer.intern_temporary(edit self, word: [u8]) -> Symbol fails Full {
   claim fails == ((old self).find(word) is none and (old self).size() == max_words)
   claim if succeeds { @has(result) and @word(result) == word }
+  claim @contents() == after_interning((old self).contents(), word)
+  claim terminates
   claim every other: List<u8> { @keeps(other) == (old self).keeps(other) }
 
   @add(word, keep: false)
@@ -102,6 +106,10 @@ pub fn Layer.word(self, symbol: Symbol) -> [u8] fails ForeignSymbol {
 
 // Returns the symbol's word as text, without copying it.
 pub fn Layer.text(self, symbol: Symbol) -> Str fails ForeignSymbol | NotText {
+  claim (fails ForeignSymbol { .. }) == not @has(symbol)
+  claim (fails NotText { .. }) == (@has(symbol) and @word(symbol).utf8() is none)
+  claim if succeeds { result.bytes == @word(symbol) }
+
   @word(symbol).utf8() else fail NotText { symbol }
 }
 

@@ -24,6 +24,7 @@ pub ForeignLayer is Shown {
 pub fn Base.merge(self, layers: [Layer]) -> Merged fails ForeignLayer | Full {
   spec are_ours = every layer in layers { identical(layer.base, self) }
 
+  claim terminates
   claim if are_ours and @size() + layers.sum(layer => layer.is_kept.size) <= max_words { succeeds }
   claim if succeeds {
     result.base.extends(self) and result.translations.size == layers.size

@@ -12,6 +12,8 @@ pub unique type Table { stamp: Stamp, words: WordSet }
   }
 
 pub fn Table.new() -> Table uses Random {
+  claim result.size() == 0
+
   var key: HashKey = [0; 16]
   key.copy_from(Random.bytes(key.size))
   Table { stamp: Stamp.random(), words: WordSet.new(key) }
@@ -21,6 +23,8 @@ pub fn Table.new() -> Table uses Random {
 pub fn Table.intern(edit self, word: [u8]) -> Symbol fails Full {
   claim fails == ((old self).find(word) is none and (old self).size() == max_words)
   claim if succeeds { @has(result) and @word(result) == word }
+  claim @contents() == after_interning((old self).contents(), word)
+  claim terminates
 
   @stamp.symbol(@words.add(word, @words.hash(word)))
 }
@@ -63,8 +67,17 @@ pub fn Table.word(self, symbol: Symbol) -> [u8] fails ForeignSymbol {
 
 // Returns the symbol's word as text, without copying it.
 pub fn Table.text(self, symbol: Symbol) -> Str fails ForeignSymbol | NotText {
+  claim (fails ForeignSymbol { .. }) == not @has(symbol)
+  claim (fails NotText { .. }) == (@has(symbol) and @word(symbol).utf8() is none)
+  claim if succeeds { result.bytes == @word(symbol) }
+
   @word(symbol).utf8() else fail NotText { symbol }
 }
 
 // The words in the order of their numbers.
 pub spec fn Table.contents(self) -> [List<u8>] { @words.contents() }
+
+// A new word goes at the end if there's room, and nothing else changes.
+pub spec fn after_interning(words: [List<u8>], word: [u8]) -> [List<u8>] {
+  if words.has(word) or words.size == max_words { words } else { words + [word] }
+}
