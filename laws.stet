@@ -20,6 +20,12 @@ pub proof fn equal_in_a_layer(layer: Layer, a: Symbol, b: Symbol) {
   claim (a == b) == (layer.word(a) == layer.word(b))
 }
 
+pub proof fn table_rejects_strangers(names: Table, symbol: Symbol) {
+  require symbol.stamp != names.stamp
+
+  claim not names.has(symbol)
+}
+
 // A layer rejects any symbol that wasn't stamped by it or by one of its ancestors.
 pub proof fn layer_rejects_strangers(layer: Layer, symbol: Symbol) {
   require symbol.stamp != layer.stamp, not layer.base.lineage.has_stamp(symbol.stamp)

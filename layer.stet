@@ -24,6 +24,7 @@ pub unique type Layer {
 // Starts a layer, in constant time. Neither the base nor any other layer sees what it adds.
 pub fn Base.new_layer(self) -> Layer uses Random {
   claim identical(result.base, self), result.size() == @size()
+  claim last Stamp.random returned drawn and result.stamp == drawn
   claim every symbol: Symbol {
     if @has(symbol) { result.word(symbol) == @word(symbol) }
   }

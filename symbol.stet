@@ -34,12 +34,20 @@ type Stamp { high: u32, low: u32 }
 
 Stamp is Ordered
 
-fn Stamp.from_bits(bits: u64) -> Stamp { Stamp { high: u32(bits >> 32), low: u32.wrap(bits) } }
+fn Stamp.from_bits(bits: u64) -> Stamp {
+  claim result.bits() == bits
+
+  Stamp { high: u32(bits >> 32), low: u32.wrap(bits) }
+}
 
 fn Stamp.bits(self) -> u64 { (u64(@high) << 32) | u64(@low) }
 
 // A counter would have to be shared by every table in the program, and on every core.
-fn Stamp.random() -> Stamp { Stamp.from_bits(Random.bytes(8).load_le64(0)) }
+fn Stamp.random() -> Stamp {
+  claim last Random.bytes returned drawn and drawn.le64(0) == result.bits()
+
+  Stamp.from_bits(Random.bytes(8).load_le64(0))
+}
 
 fn Stamp.symbol(self, number: Int) -> Symbol {
   require 0 <= number < max_words

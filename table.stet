@@ -13,6 +13,7 @@ pub unique type Table { stamp: Stamp, words: WordSet }
 
 pub fn Table.new() -> Table uses Random {
   claim result.size() == 0
+  claim last Stamp.random returned drawn and result.stamp == drawn
 
   var key: HashKey = [0; 16]
   key.copy_from(Random.bytes(key.size))

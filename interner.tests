@@ -1,0 +1,44 @@
+// Tests of what a caller can't see. A stamp that had lost half of its bits would still pass every
+// test in tests/, since it would take billions of layers for a given one to meet its match.
+
+// Whether the values look like 64 independent bits: no bit is fixed, or is the XOR of others.
+fn uses_all_64_bits(values: [u64]) -> Bool {
+  var basis = List<u64>()
+  for value in values {
+    var rest = value ^ values[0]
+    for known in basis { rest = min(rest, rest ^ known) }
+    if rest != 0 { basis.push(rest) }
+  }
+
+  basis.size == 64
+}
+
+// This many random values fail that check about once in 2^64.
+const sample_size = 129
+
+test "the stamps of tables and layers use all 64 bits" {
+  base = Table.new().freeze()
+  expect uses_all_64_bits(List.filled_by(sample_size, _ => Table.new().stamp.bits()))
+  expect uses_all_64_bits(List.filled_by(sample_size, _ => base.new_layer().stamp.bits()))
+}
+
+fn Symbol.with_stamp_bit_flipped(self, bit: Int) -> Symbol {
+  Symbol { ..self, stamp: Stamp.from_bits(@stamp.bits() ^ (u64(1) << bit)) }
+}
+
+test "a symbol is rejected if any one bit of its stamp is wrong" {
+  bit = each(0..64)
+  var names = Table.new()
+  in_base = names.intern("if").with_stamp_bit_flipped(bit)
+  expect not names.has(in_base)
+
+  base = names.freeze()
+  var layer = base.new_layer()
+  in_layer = layer.intern("x").with_stamp_bit_flipped(bit)
+  expect not base.has(in_base) and not layer.has(in_base) and not layer.has(in_layer)
+
+  merged = base.merge([layer])
+  in_merged = (try merged.base.find("x")).with_stamp_bit_flipped(bit)
+  expect not merged.base.has(in_base) and not merged.base.has(in_merged)
+  expect merged.translations[0].translate(each(in_base, in_layer)) fails ForeignSymbol { .. }
+}
