@@ -42,3 +42,12 @@ test "a symbol is rejected if any one bit of its stamp is wrong" {
   expect not merged.base.has(in_base) and not merged.base.has(in_merged)
   expect merged.translations[0].translate(each(in_base, in_layer)) fails ForeignSymbol { .. }
 }
+
+test "the stamps of merges use all 64 bits" {
+  base = Table.new().freeze()
+  expect uses_all_64_bits(List.filled_by(sample_size, n => {
+    var layer = base.new_layer()
+    _ = layer.intern("{n}")
+    base.merge([layer]).base.lineage.latest.stamp.bits()
+  }))
+}

@@ -66,6 +66,29 @@ pub proof fn merge_appends_in_byte_order(base: Base, layers: [Layer]) {
   }
 }
 
+// A merge's new symbols are stamped with a hash of the old base's stamp and of every new word.
+pub proof fn merge_stamps_with_all_its_words(base: Base, layers: [Layer], symbol: Symbol) {
+  require not base.has(symbol)
+
+  claim if base.merge(layers) returns merged and merged.base.has(symbol) {
+    symbol.stamp.bits() == base.digest_of(base.words.key, merged.base.contents()[base.size()..])
+  }
+}
+
+// Two branches of one base have only its symbols in common, unless their stamps match.
+pub proof fn branches_share_only_the_base(
+  base: Base,
+  ours: [Layer],
+  theirs: [Layer],
+  symbol: Symbol,
+) {
+  claim if base.merge(ours) returns left and base.merge(theirs) returns right {
+    if left.base.lineage.latest.stamp != right.base.lineage.latest.stamp {
+      (left.base.has(symbol) and right.base.has(symbol)) == base.has(symbol)
+    }
+  }
+}
+
 // Merging the same layers in any order gives the same base, and so the same numbers and symbols.
 pub proof fn merge_ignores_order(base: Base, layers: [Layer], reordered: [Layer]) {
   require is_permutation(layers, reordered)

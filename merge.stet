@@ -111,10 +111,16 @@ fn Base.extended(self, additions: [[u8]]) -> Base fails Full {
 // This is a hash and not a random stamp, so that merges which add the same words to the same base
 // give equal symbols, as well as equal numbers.
 fn Base.next_stamp(self, words: WordSet) -> Stamp {
+  proved require @size() <= words.size()
+
+  claim result.bits() == @digest_of(words.key, words.contents()[@size()..])
+
   // The bits are flipped so that this doesn't simply continue the previous merge's hash, which
   // would give two merges in a row the same stamp as a single merge of all their words.
   var digest = ~@lineage.latest.stamp.bits()
   for number in @size()..words.size() {
+    invariant digest == @digest_of(words.key, words.contents()[@size()..number])
+
     digest = siphash.siphash13(words.key, digest, words.word(number))
   }
 
@@ -178,6 +184,12 @@ pub spec fn Base.extends(self, older: Base) -> Bool {
 
 pub spec fn any_keeps(layers: [Layer], word: [u8]) -> Bool {
   any layer in layers { layer.keeps(word) }
+}
+
+// A keyed hash of this base's stamp, and then of each added word in turn.
+spec fn Base.digest_of(self, key: HashKey, added: [List<u8>]) -> u64 {
+  last = added.last() else return ~@lineage.latest.stamp.bits()
+  siphash.siphash_with_prefix_spec(key, @digest_of(key, added[..added.size - 1]), last, 1, 3)
 }
 
 // Whether the list has each kept word among the layer's first `count`.
