@@ -8,7 +8,7 @@ pub type Base { lineage: Frozen<Lineage>, words: Frozen<WordSet> }
 
 // Turns the table into a base, in constant time. Its symbols stay valid there.
 pub fn Table.freeze(take self) -> Base {
-  claim result.contents() == (old self).contents()
+  claim result.contents() == (old self).contents(), result.words.key == old @words.key
   claim every symbol: Symbol { result.has(symbol) == (old self).has(symbol) }
 
   lineage = Lineage { earlier: [], latest: Generation { stamp: @stamp, end: @size() } }

@@ -51,3 +51,20 @@ test "the stamps of merges use all 64 bits" {
     base.merge([layer]).base.lineage.latest.stamp.bits()
   }))
 }
+
+test "hash keys use all of their bits, and a stamp doesn't give them away" {
+  tables = List.filled_by(sample_size, _ => Table.new())
+  keys = tables.map(names => names.words.key)
+  half = each(0, 8)
+  expect uses_all_64_bits(keys.map(key => key.load_le64(half)))
+  expect uses_all_64_bits(keys.map(key => key.load_le64(0) ^ key.load_le64(8)))
+  expect uses_all_64_bits(tables.map(names => names.words.key.load_le64(half) ^ names.stamp.bits()))
+}
+
+test "words that were chosen to collide in one table are spread out in the next" {
+  studied = Table.new()
+  attacked = Table.new()
+  chosen = List.filled_by(25_600, n => "{n}").filter(word => studied.words.hash(word) % 256 == 0)
+  slots = Set.of(chosen.map(word => attacked.words.hash(word) % 256))
+  expect chosen.size > 30 and slots.size > chosen.size / 2
+}

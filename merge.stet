@@ -36,6 +36,8 @@ pub fn Base.merge(self, layers: [Layer]) -> Merged fails ForeignLayer | Full {
     }
   }
 
+  claim if succeeds { result.base.words.key == @words.key }
+
   // No layer is merged that knows other base symbols than these, and a refusal names the culprit.
   claim if succeeds {
     every layer in layers {

@@ -5,6 +5,7 @@ part of interner
 // An interner with one owner. It can't be copied, since the two copies could then give the same
 // symbol to different words.
 pub unique type Table { stamp: Stamp, words: WordSet }
+  claim every method { @stamp == old @stamp and @words.key == old @words.key }
   claim every method {
     every symbol: Symbol {
       if (old self).has(symbol) { @has(symbol) and @word(symbol) == (old self).word(symbol) }
@@ -14,6 +15,7 @@ pub unique type Table { stamp: Stamp, words: WordSet }
 pub fn Table.new() -> Table uses Random {
   claim result.size() == 0
   claim last Stamp.random returned drawn and result.stamp == drawn
+  claim any Random.bytes(_) returned drawn { result.words.key[..] == drawn }
 
   var key: HashKey = [0; 16]
   key.copy_from(Random.bytes(key.size))

@@ -46,3 +46,28 @@ test "a full set refuses a new word, and still accepts one that it has" {
   expect set.add("a", set.hash("a"), limit: 1) == 0
   expect set.size() == 1 and set.find("b", set.hash("b")) is none
 }
+
+test "a hash depends on every byte of the key and of the word" {
+  set = WordSet.new(key)
+  word = List.filled(1000, u8(0))
+  for at in 0..key.size {
+    var other_key = copy key
+    other_key[at] ^= 1
+    expect WordSet.new(other_key).hash(word) != set.hash(word)
+  }
+
+  for at in 0..word.size {
+    var other_word = copy word
+    other_word[at] ^= 1
+    expect set.hash(other_word) != set.hash(word) and set.hash(word[..at]) != set.hash(word)
+  }
+}
+
+// Otherwise a very large table would crowd its words into a few of its slots.
+test "each of a hash's 32 bits is set for about half of all words" {
+  set = WordSet.new(key)
+  hashes = List.filled_by(1000, n => set.hash("word {n}"))
+  for bit in 0..32 {
+    expect 400 < hashes.count(hash => ((hash >> bit) & 1) == 1) < 600
+  }
+}
