@@ -1,0 +1,33 @@
+import bytes
+import interner { ForeignLayer, ForeignSymbol, Full, NotText, UnknownNumber }
+import ./helpers { base_of, layer_of }
+
+test "symbols from many merges sort by their numbers, whatever their stamps" {
+  var base = base_of("if")
+  for round in 0..20 { base = base.merge([layer_of(base, "{round}")]).base }
+  expect List
+    .filled_by(base.size(), number => base.symbol_at(number) else panic("a gap"))
+    .is_sorted()
+}
+
+test "two layers' symbols with one number are different keys" {
+  base = base_of("if")
+  symbols = [try layer_of(base, "x").find("x"), try layer_of(base, "y").find("y")]
+  expect Set.of(symbols).size == 2
+  expect (symbols[0] < symbols[1]) != (symbols[1] < symbols[0])
+}
+
+test "a symbol takes 12 bytes" {
+  // The estimate includes an allocation's overhead, which a long list spreads thin.
+  symbols = List.filled(100_000, try base_of("if").find("if"))
+  expect (try bytes.memory_size(symbols)) / symbols.size == 12
+}
+
+test "each failure says what went wrong" {
+  symbol = try base_of("if else").find("else")
+  expect "{ForeignSymbol { symbol }}" == "symbol #1 is from an unrelated table, layer or merge"
+  expect "{NotText { symbol }}" == "the word of symbol #1 isn't UTF-8"
+  expect "{ForeignLayer { index: 2 }}" == "layer 2 was started on another base"
+  expect "{UnknownNumber { number: 3 }}" == "the merged layer had no symbol #3"
+  expect "{Full {}}" == "there are no numbers left for another word"
+}
