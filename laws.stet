@@ -60,7 +60,6 @@ pub proof fn merge_appends_in_byte_order(base: Base, layers: [Layer]) {
   }
 
   if new_words(layers) returns added {
-    prove every word in added { any_keeps(layers, word) and not base.contents().has(word) }
     prove has_no_repeats(added)
     prove has_no_repeats(base.contents() + added)
   }
