@@ -28,3 +28,6 @@ test "short words fill a chunk with no gaps" {
   expect list.full_chunks[0].starts_with("0000000000000001")
   expect list.open_chunk == "00008192".bytes
 }
+
+// The claims about running out of room use this constant, so they'd still hold if it were lowered.
+test "there's room for as many words as README.md says" { expect max_words == 2_147_483_648 }
