@@ -11,7 +11,8 @@
 3. My base symbols keep their numbers and their words through every merge.
 4. Merging the same layers in any order gives the same numbering.
 5. A merge loses no word that a job kept, and adds no other. A translated symbol means the same word as before.
-6. A symbol from an unrelated layer is rejected, and never read as some other word.
+6. A symbol from an unrelated table, layer or branch is rejected, and never read as some other word.
+7. Whoever writes my input can't choose words that collide, since each table has its own random hash key.
 
 ## Other rules
 - A table and a layer number their words in the order that they arrive. The empty word is a word like any other.

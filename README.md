@@ -58,15 +58,27 @@ There's room for 2^31 words of any size, and after that adding one fails with `F
 Words sit end to end in 64 KB chunks, and each costs 19 to 30 bytes besides its own. Ten million short words peaked at 321 MB, where a `Map<Text, u32>` took 667 MB. In bench/main.stet, interning a word takes about 120 ns, against 50 to 90 for a Map, and merging four million new words takes 1.1 s on four cores. Each merge that adds a word copies the base's index (12 ms for five million words), so merge many layers at a time.
 
 ## What's proved
-- A symbol gives back the word that was interned, whatever is interned later. Interning fails only for a new word when there's no room.
+- A symbol gives back the word that was interned, as bytes or as text, whatever is interned later. Interning gives a new word the next number, adds no other word, and fails only for a new word when there's no room.
 - Within a table, a base, or a layer and its base, two symbols are equal exactly when their words are.
 - Base symbols stay valid through a merge, with the same numbers and words.
-- If two merges of the same layers succeed, they give the same base, whatever the order. A merge of a base's own layers does succeed if all of their words, counting repeats, would fit.
-- The new base has the old base's words and those that a layer kept, and no others.
-- A translated symbol means the same word, and only a temporary word's symbol translates to none.
-- A base or a layer rejects any symbol whose stamp is neither its own nor in its list of ancestors. Two layers of a base that have different stamps share only the base's symbols, and a translation accepts only its layer's.
-- The package doesn't panic, short of running out of memory.
+- The order of the layers makes no difference to whether a merge succeeds, or to the base that it gives.
+- A merge of a base's own layers adds the words that they kept, and no others, numbered in the order of their bytes. It fails only if those don't fit.
+- A merge refuses a layer whose base doesn't have exactly the same symbols as its own.
+- After a merge of a base's own layers, a translated symbol means the same word. It's none exactly when the word was temporary in that layer, whatever the other layers kept. A bare number translates as its symbol does, and fails exactly when it's out of range.
+- A table, a base or a layer rejects any symbol whose stamp is neither its own nor in its list of ancestors. Two layers of a base, or two merges of it, share only the base's symbols if their stamps differ. A translation accepts only its layer's symbols.
+- A table's or a layer's stamp is 64 bits freshly drawn from `Random`. A merge's is the 64-bit result of hashing the old base's stamp with every new word in turn.
+- Each table draws its 16-byte hash key from `Random`, and its bases and layers keep that key.
+- Interning and merging always end, and the package doesn't panic, short of running out of memory.
 
-## What isn't proved
-- Unrelated tables, layers and merges get different stamps only by chance. Stamps have 64 random or hashed bits, so two given layers match about once in 2^64.
-- These are only tested: `text`, `translate_number`, that new words are numbered in byte order, that a temporary word always translates to none, that a merge refuses another base's layer, and that separate tables, and separate branches of a base, reject each other's symbols. The tests also compare generated jobs with plain lists, and run eight jobs on real threads.
+## Where the proofs stop
+They show how stamps are made, and what follows if they differ, but unrelated stamps differ only by chance. Two given tables or layers match about once in 2^64. For two branches of a base, it's at most about once in 2^64 for each word that they've added since they parted. If stamps did match, a foreign symbol could be read as another word, or a foreign layer merged.
+
+Those odds, and the defense against words that are chosen to collide, rely on SipHash-1-3 and on `Random` being unpredictable. A provider of `Random` that repeats its bytes defeats both. The proofs also take it that Stet's standard library keeps its claims, and that parallel work has a plain loop's result.
+
+## What's only tested
+- Separate tables, layers and branches do get different stamps, and so reject each other's symbols and layers. That includes generated trees of merges.
+- A word's hash depends on the whole key and the whole word, and uses all of its 32 bits.
+- A program that copies a table or a layer, or alters a symbol, doesn't compile.
+- Words sit end to end in chunks, the limit is 2^31 words, and symbols take 12 bytes and sort by their numbers.
+
+The tests also compare generated jobs with plain lists, and run eight jobs on real threads. Nothing checks the other figures for speed and memory, which were measured by hand.
