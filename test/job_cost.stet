@@ -1,16 +1,21 @@
-// A job mustn't cost more because its base has a long history. Time is simulated in other tests, so
-// this is a script. It compares two timings, which keeps the machine's speed out of the verdict.
+// A job mustn't cost more because its base is large or has a long history. Time is simulated in
+// other tests, so this is a script. It compares timings, which keeps the machine's speed out of it.
 import interner { Base, Table }
 
 const job_count = 20_000
-const merge_count = 10_000
 
 // The timings should be about equal, and this leaves room for a busy machine.
 const allowed_ratio = 5
 
-data TooSlow { took: Duration, usual: Duration }
+data TooSlow { base_has: Text, took: Duration, usual: Duration }
 
-fn base_after_many_merges() -> Base {
+fn base_of_size(word_count: Int) -> Base {
+  var names = Table.new()
+  for n in 0..word_count { _ = names.intern("{n}") }
+  names.freeze()
+}
+
+fn base_after_merges(merge_count: Int) -> Base {
   var base = Table.new().freeze()
   for n in 0..merge_count {
     var layer = base.new_layer()
@@ -21,20 +26,42 @@ fn base_after_many_merges() -> Base {
   base
 }
 
+// Takes each job from its start to its translation, with a base word, a new one and a temporary.
+fn run_jobs(base: Base) {
+  var layers = List.filled_by(job_count, _ => base.new_layer())
+  symbols = List.filled_by(job_count, job => {
+    edit layer = layers[job]
+    [layer.intern("{base.size() / 2}"), layer.intern("new"), layer.intern_temporary("scratch")]
+  })
+
+  merged = base.merge(layers)
+  for job, translation in merged.translations {
+    for symbol in symbols[job] {
+      word = layers[job].word(symbol)
+      translated = translation.translate(symbol)
+      if translated != merged.base.find(word) { panic("a symbol was translated wrongly") }
+    }
+  }
+}
+
 // Returns the best of several runs, since other programs can only slow one down.
 fn time_jobs(base: Base) -> Duration {
-  layers = List.filled_by(job_count, _ => base.new_layer())
   times = List.filled_by(7, _ => {
     start = Clock.monotonic()
-    _ = base.merge(layers)
+    run_jobs(base)
     Clock.monotonic() - start
   })
 
   times.sorted()[0]
 }
 
+fn expect_usual_cost(base_has: Str, base: Base) {
+  usual = time_jobs(base_of_size(1))
+  took = time_jobs(base)
+  if took > usual * allowed_ratio { fail TooSlow { base_has, took, usual } }
+}
+
 fn main() {
-  usual = time_jobs(Table.new().freeze())
-  took = time_jobs(base_after_many_merges())
-  if took > usual * allowed_ratio { fail TooSlow { took, usual } }
+  expect_usual_cost("many words", base_of_size(200_000))
+  expect_usual_cost("many merges", base_after_merges(20_000))
 }
