@@ -63,7 +63,7 @@ Words sit end to end in 64 KB chunks, and each costs 19 to 30 bytes besides its 
 - Base symbols stay valid through a merge, with the same numbers and words.
 - The order of the layers makes no difference to whether a merge succeeds, or to the base that it gives.
 - A merge of a base's own layers adds the words that they kept, and no others, numbered in the order of their bytes. It fails only if those don't fit.
-- A merge refuses a layer whose base doesn't have exactly the same symbols as its own.
+- A merge refuses a layer whose base has another stamp or another size than its own.
 - After a merge of a base's own layers, a translated symbol means the same word. It's none exactly when the word was temporary in that layer, whatever the other layers kept. A bare number translates as its symbol does, and fails exactly when it's out of range.
 - A table, a base or a layer rejects any symbol whose stamp is neither its own nor in its list of ancestors. Two layers of a base, or two merges of it, share only the base's symbols if their stamps differ. A translation accepts only its layer's symbols.
 - A table's or a layer's stamp is 64 bits freshly drawn from `Random`. A merge's is the 64-bit result of hashing the old base's stamp with every new word in turn.
@@ -79,6 +79,7 @@ Those odds, and the defense against words that are chosen to collide, rely on Si
 - Separate tables, layers and branches do get different stamps, and so reject each other's symbols and layers. That includes generated trees of merges.
 - A word's hash depends on the whole key and the whole word, and uses all of its 32 bits.
 - A program that copies a table or a layer, or alters a symbol, doesn't compile.
+- A job costs about the same however many words or merges its base has.
 - Words sit end to end in chunks, the limit is 2^31 words, and symbols take 12 bytes and sort by their numbers.
 
 The tests also compare generated jobs with plain lists, and run eight jobs on real threads. Nothing checks the other figures for speed and memory, which were measured by hand.

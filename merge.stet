@@ -38,10 +38,10 @@ pub fn Base.merge(self, layers: [Layer]) -> Merged fails ForeignLayer | Full {
 
   claim if succeeds { result.base.words.key == @words.key }
 
-  // No layer is merged that knows other base symbols than these, and a refusal names the culprit.
+  // No layer is merged whose base has another stamp or size, and a refusal names the culprit.
   claim if succeeds {
     every layer in layers {
-      every symbol: Symbol { layer.base.has(symbol) == @has(symbol) }
+      layer.base.lineage.latest.stamp == @lineage.latest.stamp and layer.base.size() == @size()
     }
   }
 
@@ -50,8 +50,9 @@ pub fn Base.merge(self, layers: [Layer]) -> Merged fails ForeignLayer | Full {
   }
 
   // Even a layer of an earlier base is refused. Otherwise jobs could be merged as they finish, and
-  // the numbering would depend on which came first.
-  if layers.find_where(layer => layer.base.lineage != @lineage) is some(index) {
+  // the numbering would depend on which came first. A generation's stamp is hashed from the one
+  // before it, so the latest stands for the whole history, which is too long to compare each time.
+  if layers.find_where(layer => layer.base.lineage.latest != @lineage.latest) is some(index) {
     fail ForeignLayer { index }
   }
 
