@@ -17,7 +17,7 @@ fn Lineage.size(self) -> Size { @latest.end }
 fn Lineage.followed_by(self, latest: Generation) -> Lineage {
   proved require @size() <= latest.end <= max_words
 
-  Lineage { earlier: @earlier + [@latest], latest }
+  Lineage { earlier: (copy @earlier) + [@latest], latest }
 }
 
 fn Lineage.symbol(self, number: Int) -> Symbol {

@@ -105,7 +105,7 @@ fn Base.extended(self, additions: [[u8]]) -> Base fails Full {
   }
 
   if additions.is_empty() { return self }
-  var words = @words.value
+  var words = copy @words.value
   words.add_all(additions)
   generation = Generation { stamp: @next_stamp(words), end: words.size() }
   Base { lineage: Frozen.of(@lineage.followed_by(generation)), words: Frozen.of(words) }
