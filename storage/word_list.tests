@@ -29,5 +29,12 @@ test "short words fill a chunk with no gaps" {
   expect list.open_chunk == "00008192".bytes
 }
 
+test "a long word is in a chunk that copies share, even if it's the last" {
+  long_word = List.filled(each(chunk_size + 1, 10 * chunk_size), u8('b'))
+  list = list_of([List.filled(each(0, 1), u8('a')), long_word])
+  expect list.open_chunk.is_empty()
+  expect list.full_chunks.last()?.value == long_word
+}
+
 // The claims about running out of room use this constant, so they'd still hold if it were lowered.
 test "there's room for as many words as README.md says" { expect max_words == 2_147_483_648 }
