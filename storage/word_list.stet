@@ -18,6 +18,7 @@ pub type WordList {
   pub readonly contents: ProofOnly<List<List<u8>>> = proof_only([]),
 }
   claim @full_chunks.size <= @places.size <= max_words, @contents.size == @places.size
+  claim @open_chunk.size <= chunk_size  // These are the only words that a copy doesn't share.
   claim every place in @places { place.chunk <= @full_chunks.size }
   claim every j, later in @places {
     every i in 0..j { @places[i].chunk <= later.chunk }
