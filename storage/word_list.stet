@@ -1,7 +1,7 @@
 // A list of words whose bytes sit end to end in large chunks, so that a word needs no allocation of
-// its own. A copy of the list shares every chunk but the last.
+// its own. A copy of the list shares every chunk but the one that's being filled.
 
-// A longer word gets a chunk to itself.
+// A longer word gets a full chunk to itself.
 const chunk_size = 64 * 1024
 
 // Numbers have 32 bits, and so do the positions in a hash table with two slots for each word.
@@ -18,6 +18,7 @@ pub type WordList {
   pub readonly contents: ProofOnly<List<List<u8>>> = proof_only([]),
 }
   claim @full_chunks.size <= @places.size <= max_words, @contents.size == @places.size
+  claim @open_chunk.is_empty() or @full_chunks.size < @places.size
   claim @open_chunk.size <= chunk_size  // These are the only words that a copy doesn't share.
   claim every place in @places { place.chunk <= @full_chunks.size }
   claim every j, later in @places {
@@ -64,7 +65,12 @@ pub fn WordList.push(edit self, word: [u8]) {
   }
 
   @places.push(Place { chunk: u32(@full_chunks.size), start: u32(@open_chunk.size) })
-  @open_chunk.extend(word)
+  if word.size > chunk_size {
+    @full_chunks.push(Frozen.of(copy word))
+  } else {
+    @open_chunk.extend(word)
+  }
+
   @contents = proof_only(@contents + [word])
 }
 
