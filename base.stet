@@ -10,6 +10,7 @@ pub type Base { lineage: Frozen<Lineage>, words: Frozen<WordSet> }
 pub fn Table.freeze(take self) -> Base {
   claim result.contents() == (old self).contents(), result.words.key == old @words.key
   claim every symbol: Symbol { result.has(symbol) == (old self).has(symbol) }
+  claim result.lineage.latest.stamp == old @stamp  // A merge checks this, even with no symbols.
 
   lineage = Lineage { earlier: [], latest: Generation { stamp: @stamp, end: @size() } }
   Base { lineage: Frozen.of(lineage), words: Frozen.of(@words) }

@@ -87,6 +87,10 @@ test "a layer of an unrelated, an earlier or a later base is refused" {
   expect base.merge([later.new_layer()]) fails ForeignLayer { index: 0 }
 }
 
+test "a layer of an unrelated base is refused, though both bases are empty" {
+  expect base_of("").merge([layer_of(base_of(""), "x")]) fails ForeignLayer { index: 0 }
+}
+
 test "a layer of a sibling branch is refused, though the two have the same size" {
   base = base_of("if")
   left = base.merge([layer_of(base, "a z")]).base
