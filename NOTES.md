@@ -1,12 +1,7 @@
 # Notes
 
 ## Open questions
-- **What is a "sequence"?** It's taken to be bytes, which covers text. Other items have to be encoded first.
-- **What if a word is both temporary and kept?** Keeping wins, in one layer or across several, in either order. Losing a word that someone needs is worse than storing one that nobody does.
-- **May a layer be merged into a later base than its own?** It's refused. Otherwise jobs could be merged one by one as they finish, and the numbering would depend on which came first.
-- **Must a foreign symbol be rejected even if `Random` repeats itself?** It isn't. If a program's own provider gives two layers the same bytes, one's symbol for "cat" reads as the other's "dog". The alternative is to make every layer through one owner that counts them, and not from any copy of a base.
-- **May a bare number go unchecked?** It does: `symbol_at` and `translate_number` take any number in range, so one from another job gives a wrong word with no warning. The alternative is to offer only symbols, at 12 bytes each and not 4.
-- **Will a base be merged tens of thousands of times?** It's taken that it won't be, unless it's small. Each merge that adds a word copies the whole index, so 80,000 merges of one word each take about 20 s. The alternative is an index in several shared parts, which would slow every search.
+None.
 
 ## Rules that must always hold
 1. My symbol always gives back the word that I interned.
@@ -15,12 +10,23 @@
 4. Merging the same layers in any order gives the same numbering.
 5. A merge loses no word that a job kept, and adds no other. A translated symbol means the same word as before.
 6. A symbol from an unrelated table, layer or branch is rejected, and never read as some other word.
-7. Whoever writes my input can't choose words that collide, since each table has its own random hash key.
+7. Whoever writes my input can't choose words that collide, since each table has its own random hash key. I have to keep my saved bases from them, since those hold it.
+8. Saving and loading changes no answer: every symbol means the same word afterward, and one that was rejected is still rejected.
+9. However often a layer is saved and loaded, no symbol is ever read as two different words.
+10. Whatever bytes I load, I get an error, or a base or layer in which two symbols are equal exactly when their words are. No bytes cause a panic, a hang, or memory use out of proportion to their length.
+11. A merge refuses a layer whose base doesn't have exactly its symbols, unless stamps match by chance or forgery.
 
 ## Other rules
+- If a word is both temporary and kept, keeping wins, in one layer or across several, in either order.
+- A layer is merged into, or loaded onto, only its own base or a loaded copy of that. Even a later base refuses it.
 - A table and a layer number their words in the order that they arrive. The empty word is a word like any other.
 - A job's temporary symbol translates to none even if another job kept the word, so that its mistakes don't depend on other jobs' input.
 - A base word can't be made temporary.
 - A merge leaves the old base and the layers usable. A word that a layer adds afterward isn't in its translation.
 - Merges that add the same words to the same base give the same base, and one that adds nothing gives the old base. Merges that add different words reject each other's new symbols.
 - Translating a new symbol a second time is rejected.
+- The same base always saves to the same bytes, whatever order its layers were merged in, and whether or not it was loaded.
+- A layer and each of its loaded copies share the symbols from before the save, and reject each other's later ones. Keeping a temporary word in one doesn't affect the others.
+- For words under 64 KB, saved bytes take at most 6 bytes a word besides its own, 24 for each merge behind a base or each load behind a layer, and 128 more. Saving and loading take time in proportion to the bytes, however large a layer's base is.
+- Loading checks the kind, then the version, then the checksum, and only then a layer's base. So damage to the first four bytes is reported as the wrong kind, a changed fifth byte as an unknown version, and no accident as another base's layer.
+- Any 12 bytes load as a symbol, and any other length is the wrong kind.
