@@ -6,7 +6,7 @@
 
 pub module
 
-part symbol, lineage, table, base, layer, merge, laws
+part symbol, lineage, table, base, layer, merge, saving, laws
 
 must not panic
 
