@@ -11,8 +11,10 @@ pub fn Table.freeze(take self) -> Base {
   claim result.contents() == (old self).contents(), result.words.key == old @words.key
   claim every symbol: Symbol { result.has(symbol) == (old self).has(symbol) }
   claim result.lineage.latest.stamp == old @stamp  // A merge checks this, even with no symbols.
+  claim result.lineage.key == old @words.key
 
-  lineage = Lineage { earlier: [], latest: Generation { stamp: @stamp, end: @size() } }
+  latest = Generation { stamp: @stamp, end: @size() }
+  lineage = Lineage { key: @words.key, earlier: [], latest }
   Base { lineage: Frozen.of(lineage), words: Frozen.of(@words) }
 }
 

@@ -70,7 +70,7 @@ pub proof fn merge_stamps_with_all_its_words(base: Base, layers: [Layer], symbol
   require not base.has(symbol)
 
   claim if base.merge(layers) returns merged and merged.base.has(symbol) {
-    symbol.stamp.bits() == base.digest_of(base.words.key, merged.base.contents()[base.size()..])
+    symbol.stamp.bits() == base.digest_of(merged.base.contents()[base.size()..])
   }
 }
 

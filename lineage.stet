@@ -6,7 +6,8 @@ part of interner
 // The numbers that one table or merge gave out. They start where the previous generation's end.
 type Generation { stamp: Stamp, end: Size }
 
-type Lineage { earlier: List<Generation>, latest: Generation }
+// `key` is the first table's hash key, which every merge's stamp is hashed with.
+type Lineage { key: HashKey, earlier: List<Generation>, latest: Generation }
   claim @latest.end <= max_words
   claim every j, generation in @earlier {
     generation.end <= @latest.end and every i in 0..j { @earlier[i].end <= generation.end }
@@ -17,7 +18,7 @@ fn Lineage.size(self) -> Size { @latest.end }
 fn Lineage.followed_by(self, latest: Generation) -> Lineage {
   proved require @size() <= latest.end <= max_words
 
-  Lineage { earlier: (copy @earlier) + [@latest], latest }
+  Lineage { key: @key, earlier: (copy @earlier) + [@latest], latest }
 }
 
 fn Lineage.symbol(self, number: Int) -> Symbol {

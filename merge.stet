@@ -36,7 +36,9 @@ pub fn Base.merge(self, layers: [Layer]) -> Merged fails ForeignLayer | Full {
     }
   }
 
-  claim if succeeds { result.base.words.key == @words.key }
+  claim if succeeds {
+    result.base.words.key == @words.key and result.base.lineage.key == @lineage.key
+  }
 
   // No layer is merged whose base has another stamp or size, and a refusal names the culprit.
   claim if succeeds {
@@ -116,15 +118,15 @@ fn Base.extended(self, additions: [[u8]]) -> Base fails Full {
 fn Base.next_stamp(self, words: WordSet) -> Stamp {
   proved require @size() <= words.size()
 
-  claim result.bits() == @digest_of(words.key, words.contents()[@size()..])
+  claim result.bits() == @digest_of(words.contents()[@size()..])
 
   // The bits are flipped so that this doesn't simply continue the previous merge's hash, which
   // would give two merges in a row the same stamp as a single merge of all their words.
   var digest = ~@lineage.latest.stamp.bits()
   for number in @size()..words.size() {
-    invariant digest == @digest_of(words.key, words.contents()[@size()..number])
+    invariant digest == @digest_of(words.contents()[@size()..number])
 
-    digest = siphash.siphash13(words.key, digest, words.word(number))
+    digest = siphash.siphash13(@lineage.key, digest, words.word(number))
   }
 
   Stamp.from_bits(digest)
@@ -190,9 +192,9 @@ pub spec fn any_keeps(layers: [Layer], word: [u8]) -> Bool {
 }
 
 // A keyed hash of this base's stamp, and then of each added word in turn.
-spec fn Base.digest_of(self, key: HashKey, added: [List<u8>]) -> u64 {
+spec fn Base.digest_of(self, added: [List<u8>]) -> u64 {
   last = added.last() else return ~@lineage.latest.stamp.bits()
-  siphash.siphash_with_prefix_spec(key, @digest_of(key, added[..added.size - 1]), last, 1, 3)
+  siphash.siphash_with_prefix_spec(@lineage.key, @digest_of(added[..added.size - 1]), last, 1, 3)
 }
 
 // Whether the list has each kept word among the layer's first `count`.
