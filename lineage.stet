@@ -32,3 +32,14 @@ fn Lineage.symbol(self, number: Int) -> Symbol {
 fn Lineage.has(self, symbol: Symbol) -> Bool {
   symbol.number < @size() and @symbol(symbol.number) == symbol
 }
+
+// Whether no generation ends before the one before it, or after `size`.
+fn are_in_order(generations: [Generation], size: Size) -> Bool {
+  var end = 0
+  for generation in generations {
+    if not end <= generation.end <= size { return false }
+    end = generation.end
+  }
+
+  true
+}

@@ -2,6 +2,9 @@
 
 part of interner
 
+import bytes { Bytes }
+import crc
+
 // The bytes aren't a saved value of the kind that was asked for.
 pub data WrongKind {}
 
@@ -9,9 +12,23 @@ pub WrongKind is Shown {
   fn text(self) -> LogLine { "these bytes aren't the kind of thing that's being loaded" }
 }
 
+// The bytes are in a version of the format that this package can't read.
+pub data UnknownVersion { version: u8 }
+
+pub UnknownVersion is Shown {
+  fn text(self) -> LogLine { "these bytes are in an unknown format, version {@version}" }
+}
+
+// The bytes were cut short, lengthened or changed after they were saved.
+pub data Damaged {}
+
+pub Damaged is Shown {
+  fn text(self) -> LogLine { "these bytes were damaged after they were saved" }
+}
+
 // ## Symbols
 
-const saved_symbol_size = 12
+pub const saved_symbol_size = 12
 
 // Returns the number and then the stamp, both big-endian.
 pub fn Symbol.save(self) -> [u8; saved_symbol_size] {
@@ -30,4 +47,74 @@ pub fn Symbol.load(saved: [u8]) -> Symbol fails WrongKind {
   if saved.size != saved_symbol_size { fail WrongKind {} }
   stamp = Stamp { high: saved.load_be32(4), low: saved.load_be32(8) }
   Symbol { number: saved.load_be32(0), stamp }
+}
+
+// ## Bases
+
+Stamp is Bytes
+Generation is Bytes
+
+data SavedBase is Bytes {
+  key: HashKey,
+  earlier: List<Generation>,
+  latest: Generation,
+  words: List<[u8]>,
+}
+
+// Returns bytes that `Base.load` turns back into this base. They hold the secret hash key, so keep
+// them from whoever writes your input.
+pub fn Base.save(self) -> List<u8> {
+  var out = header(base_tag)
+  Lineage { key, earlier, latest } = @lineage.value
+  bytes.encode_to(SavedBase { key, earlier, latest, words: @words.list() }, edit out)
+  with_checksum(out)
+}
+
+// Returns the base that was saved, which accepts and rejects the same symbols and layers.
+pub fn Base.load(saved: [u8]) -> Base fails WrongKind | UnknownVersion | Damaged uses Random {
+  // The index gets a new key. With the saved one, forged bytes could hold a key together with words
+  // that collide under it, and take quadratic time to load.
+  Base.decode(body_of(saved, base_tag), index_key: random_key())
+}
+
+fn Base.decode(body: [u8], index_key: HashKey) -> Base fails Damaged {
+  saved = bytes.try_decode<SavedBase>(body) else fail Damaged {}
+  var words = WordSet.new(index_key)
+  words.add_all(saved.words) catch _ { fail Damaged {} }
+  if words.size() != saved.words.size { fail Damaged {} }  // A word was there twice.
+  if saved.latest.end != words.size() or not are_in_order(saved.earlier, words.size()) {
+    fail Damaged {}
+  }
+
+  lineage = Lineage { key: saved.key, earlier: saved.earlier, latest: saved.latest }
+  Base { lineage: Frozen.of(lineage), words: Frozen.of(words) }
+}
+
+// ## The envelope
+// A saved base or layer is a tag for its kind, a version byte, a body in Stet's binary format, and
+// the CRC-64 of all those.
+
+// A symbol's number is under 2^31, so no saved symbol starts with 0xff.
+type Tag = [u8; 4]
+const base_tag: Tag = [0xff, 'I', 'N', 'B']
+
+const format_version: u8 = 1
+const header_size = 5
+const checksum_size = 8
+
+fn header(tag: Tag) -> List<u8> { (copy tag[..]) + [format_version] }
+
+fn with_checksum(take out: List<u8>) -> List<u8> {
+  out.put_be64(crc.crc64(0, out))
+  out
+}
+
+// The version is checked before the checksum, which another version may work out differently.
+fn body_of(saved: [u8], tag: Tag) -> [u8] fails WrongKind | UnknownVersion | Damaged {
+  if not saved.starts_with(tag) { fail WrongKind {} }
+  version = saved.get(tag.size) else fail Damaged {}
+  if version != format_version { fail UnknownVersion { version } }
+  end = saved.size - checksum_size
+  if end < header_size or saved.load_be64(end) != crc.crc64(0, saved[..end]) { fail Damaged {} }
+  saved[header_size..end]
 }

@@ -17,9 +17,14 @@ pub fn Table.new() -> Table uses Random {
   claim last Stamp.random returned drawn and result.stamp == drawn
   claim any Random.bytes(_) returned drawn { result.words.key[..] == drawn }
 
+  key = random_key()
+  Table { stamp: Stamp.random(), words: WordSet.new(key) }
+}
+
+fn random_key() -> HashKey {
   var key: HashKey = [0; 16]
   key.copy_from(Random.bytes(key.size))
-  Table { stamp: Stamp.random(), words: WordSet.new(key) }
+  key
 }
 
 // Returns the word's symbol. A new word is stored, and gets the next number.

@@ -12,6 +12,10 @@ pub fn layer_of(base: Base, words: Str) -> Layer {
   layer
 }
 
+pub fn merged_with(base: Base, words: Str) -> Base { base.merge([layer_of(base, words)]).base }
+
+pub fn reloaded(base: Base) -> Base { Base.load(base.save()) }
+
 // Lists a base's words in the order of their numbers.
 pub fn words_of(base: Base) -> List<Text> {
   List<Text>.filled_by(base.size(), number => {
