@@ -28,7 +28,7 @@ pub proof fn table_rejects_strangers(names: Table, symbol: Symbol) {
 
 // A layer rejects any symbol that wasn't stamped by it or by one of its ancestors.
 pub proof fn layer_rejects_strangers(layer: Layer, symbol: Symbol) {
-  require symbol.stamp != layer.stamp, not layer.base.lineage.has_stamp(symbol.stamp)
+  require not layer.has_stamp(symbol.stamp), not layer.base.lineage.has_stamp(symbol.stamp)
 
   claim not layer.has(symbol)
 }
@@ -39,9 +39,10 @@ pub proof fn base_rejects_strangers(base: Base, symbol: Symbol) {
   claim not base.has(symbol)
 }
 
-// Two layers of one base have only its symbols in common.
+// Two layers that were started separately on one base have only its symbols in common.
 pub proof fn siblings_share_only_the_base(ours: Layer, theirs: Layer, symbol: Symbol) {
-  require identical(ours.base, theirs.base), ours.stamp != theirs.stamp
+  require identical(ours.base, theirs.base)
+  require every stamp: Stamp { not (ours.has_stamp(stamp) and theirs.has_stamp(stamp)) }
 
   claim (ours.has(symbol) and theirs.has(symbol)) == ours.base.has(symbol)
 }
@@ -147,4 +148,8 @@ pub proof fn translation_rejects_strangers(base: Base, layers: [Layer], job: Siz
 
 spec fn Lineage.has_stamp(self, stamp: Stamp) -> Bool {
   @latest.stamp == stamp or any generation in @earlier { generation.stamp == stamp }
+}
+
+spec fn Layer.has_stamp(self, stamp: Stamp) -> Bool {
+  @stamp == stamp or any generation in @inherited { generation.stamp == stamp }
 }

@@ -6,6 +6,8 @@ part of interner
 // since the two copies could then give the same symbol to different words.
 pub unique type Layer {
   base: Base,
+  // A loaded layer's numbers from before the save keep their stamps. Only later ones get `stamp`.
+  inherited: List<Generation>,
   stamp: Stamp,
   own_words: WordSet,
   // For each of `own_words`, this is false if it has only been interned as temporary.
@@ -14,7 +16,12 @@ pub unique type Layer {
   claim @own_words.key == @base.words.key
   claim @is_kept.size == @own_words.size(), @base.size() + @own_words.size() <= max_words
   claim every word in @own_words.contents() { not @base.contents().has(word) }
+  claim every j, generation in @inherited {
+    generation.end <= @base.size() + @own_words.size()
+      and every i in 0..j { @inherited[i].end <= generation.end }
+  }
   claim every method { identical(@base, old @base) and @stamp == old @stamp }
+  claim every method { @inherited == old @inherited }
   claim every method {
     every symbol: Symbol {
       if (old self).has(symbol) { @has(symbol) and @word(symbol) == (old self).word(symbol) }
@@ -30,7 +37,8 @@ pub fn Base.new_layer(self) -> Layer uses Random {
   }
 
   // With the base's key, one hash of a word serves to search both.
-  Layer { base: self, stamp: Stamp.random(), own_words: WordSet.new(@words.key), is_kept: [] }
+  own_words = WordSet.new(@words.key)
+  Layer { base: self, inherited: [], stamp: Stamp.random(), own_words, is_kept: [] }
 }
 
 // Returns the word's symbol, which is the base's if the base has the word. A merge will keep it.
@@ -62,7 +70,13 @@ fn Layer.add(edit self, word: [u8], keep: Bool) -> Symbol fails Full {
   if @base.words.find(word, hash) is some(number) { return @base.lineage.symbol(number) }
   index = @own_words.add(word, hash, limit: max_words - @base.size())
   if index == @is_kept.size { @is_kept.push(keep) } else if keep { @is_kept[index] = true }
-  @stamp.symbol(@base.size() + index)
+  @own_symbol(@base.size() + index)
+}
+
+fn Layer.own_symbol(self, number: Int) -> Symbol {
+  require 0 <= number < max_words
+
+  stamp_of(number, @inherited, @stamp).symbol(number)
 }
 
 // Returns the number of distinct words, including the base's.
@@ -89,7 +103,7 @@ pub fn Layer.symbol_at(self, number: Int) -> Symbol? {
   claim (result is none) == not 0 <= number < @size()
   claim if result is some(symbol) { symbol.number == number }
 
-  if @base.size() <= number < @size() { @stamp.symbol(number) } else { @base.symbol_at(number) }
+  if @base.size() <= number < @size() { @own_symbol(number) } else { @base.symbol_at(number) }
 }
 
 // Whether the symbol belongs to this layer or to its base.

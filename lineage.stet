@@ -3,7 +3,7 @@
 
 part of interner
 
-// The numbers that one table or merge gave out. They start where the previous generation's end.
+// The numbers that one table, merge or layer gave out. They follow the previous generation's.
 type Generation { stamp: Stamp, end: Size }
 
 // `key` is the first table's hash key, which every merge's stamp is hashed with.
@@ -24,13 +24,17 @@ fn Lineage.followed_by(self, latest: Generation) -> Lineage {
 fn Lineage.symbol(self, number: Int) -> Symbol {
   require 0 <= number < @size()
 
-  at = @earlier.partition_point(generation => generation.end <= number)
-  generation = if at < @earlier.size { @earlier[at] } else { @latest }
-  generation.stamp.symbol(number)
+  stamp_of(number, @earlier, @latest.stamp).symbol(number)
 }
 
 fn Lineage.has(self, symbol: Symbol) -> Bool {
   symbol.number < @size() and @symbol(symbol.number) == symbol
+}
+
+// Returns the stamp of the generation that gave out this number, or `latest` if none of these did.
+fn stamp_of(number: Int, earlier: [Generation], latest: Stamp) -> Stamp {
+  at = earlier.partition_point(generation => generation.end <= number)
+  if at < earlier.size { earlier[at].stamp } else { latest }
 }
 
 // Whether no generation ends before the one before it, or after `size`.

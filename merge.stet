@@ -134,7 +134,12 @@ fn Base.next_stamp(self, words: WordSet) -> Stamp {
 
 // Turns one layer's symbols into those of the base that it was merged into. It holds no words, so
 // keeping it doesn't keep the layer or the old base in memory.
-pub type Translation { lineage: Frozen<Lineage>, layer_stamp: Stamp, new_symbols: List<Symbol?> }
+pub type Translation {
+  lineage: Frozen<Lineage>,
+  inherited: List<Generation>,
+  layer_stamp: Stamp,
+  new_symbols: List<Symbol?>,
+}
 
 fn Layer.translation_to(self, merged: Base) -> Translation {
   // A temporary word gets no symbol even if another layer kept it, so that a job which holds on to
@@ -143,7 +148,7 @@ fn Layer.translation_to(self, merged: Base) -> Translation {
     if @is_kept[index] { merged.find(@own_words.word(index)) } else { none }
   })
 
-  Translation { lineage: @base.lineage, layer_stamp: @stamp, new_symbols }
+  Translation { lineage: @base.lineage, inherited: @inherited, layer_stamp: @stamp, new_symbols }
 }
 
 // Returns the new base's symbol for the same word. A base symbol translates to itself, and a word
@@ -152,9 +157,8 @@ fn Layer.translation_to(self, merged: Base) -> Translation {
 pub fn Translation.translate(self, symbol: Symbol) -> Symbol? fails ForeignSymbol {
   if @lineage.has(symbol) { return symbol }
   index = symbol.number - @lineage.size()
-  if symbol.stamp != @layer_stamp or not 0 <= index < @new_symbols.size {
-    fail ForeignSymbol { symbol }
-  }
+  stamp = stamp_of(symbol.number, @inherited, @layer_stamp)
+  if symbol.stamp != stamp or not 0 <= index < @new_symbols.size { fail ForeignSymbol { symbol } }
 
   @new_symbols[index]
 }

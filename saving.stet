@@ -26,6 +26,13 @@ pub Damaged is Shown {
   fn text(self) -> LogLine { "these bytes were damaged after they were saved" }
 }
 
+// The saved layer was started on another base.
+pub data WrongBase {}
+
+pub WrongBase is Shown {
+  fn text(self) -> LogLine { "the saved layer was started on another base" }
+}
+
 // ## Symbols
 
 pub const saved_symbol_size = 12
@@ -79,15 +86,65 @@ pub fn Base.load(saved: [u8]) -> Base fails WrongKind | UnknownVersion | Damaged
 
 fn Base.decode(body: [u8], index_key: HashKey) -> Base fails Damaged {
   saved = bytes.try_decode<SavedBase>(body) else fail Damaged {}
-  var words = WordSet.new(index_key)
-  words.add_all(saved.words) catch _ { fail Damaged {} }
-  if words.size() != saved.words.size { fail Damaged {} }  // A word was there twice.
+  words = indexed(saved.words, index_key)
   if saved.latest.end != words.size() or not are_in_order(saved.earlier, words.size()) {
     fail Damaged {}
   }
 
   lineage = Lineage { key: saved.key, earlier: saved.earlier, latest: saved.latest }
   Base { lineage: Frozen.of(lineage), words: Frozen.of(words) }
+}
+
+fn indexed(words: [[u8]], key: HashKey) -> WordSet fails Damaged {
+  var set = WordSet.new(key)
+  set.add_all(words) catch Full {} { fail Damaged {} }
+  if set.size() != words.size { fail Damaged {} }  // A word was there twice.
+  set
+}
+
+// ## Layers
+
+data SavedLayer is Bytes {
+  base: Generation,  // As in a merge, the base's latest generation stands for all of it.
+  generations: List<Generation>,
+  words: List<[u8]>,
+  is_kept: List<Bool>,
+}
+
+// Returns bytes that `Base.load_layer` turns into a copy of this layer as it is now. They hold the
+// layer's own words, and none of its base's.
+pub fn Layer.save(self) -> List<u8> {
+  // A layer that has added no word has stamped no symbol, so retrying a job doesn't make it grow.
+  var generations = copy @inherited
+  if @size() > (generations.last()?.end else @base.size()) {
+    generations.push(Generation { stamp: @stamp, end: @size() })
+  }
+
+  var out = header(layer_tag)
+  base = @base.lineage.latest
+  bytes.encode_to(
+    SavedLayer { base, generations, words: @own_words.list(), is_kept: @is_kept },
+    edit out,
+  )
+  with_checksum(out)
+}
+
+// Returns a layer of this base that has the saved one's symbols and temporary words. It gets a new
+// stamp, so it shares no later symbol with the original, or with another load of the same bytes.
+pub fn Base.load_layer(self, saved: [u8]) -> Layer
+    fails WrongKind | UnknownVersion | Damaged | WrongBase uses Random {
+  @decode_layer(body_of(saved, layer_tag), Stamp.random())
+}
+
+fn Base.decode_layer(self, body: [u8], stamp: Stamp) -> Layer fails Damaged | WrongBase {
+  saved = bytes.try_decode<SavedLayer>(body) else fail Damaged {}
+  if saved.base != @lineage.latest { fail WrongBase {} }
+  if saved.words.any(word => @find(word) is not none) { fail Damaged {} }
+  size = @size() + saved.words.size
+  if size > max_words or saved.is_kept.size != saved.words.size { fail Damaged {} }
+  if not are_in_order(saved.generations, size) { fail Damaged {} }
+  own_words = indexed(saved.words, @words.key)
+  Layer { base: self, inherited: saved.generations, stamp, own_words, is_kept: saved.is_kept }
 }
 
 // ## The envelope
@@ -97,6 +154,7 @@ fn Base.decode(body: [u8], index_key: HashKey) -> Base fails Damaged {
 // A symbol's number is under 2^31, so no saved symbol starts with 0xff.
 type Tag = [u8; 4]
 const base_tag: Tag = [0xff, 'I', 'N', 'B']
+const layer_tag: Tag = [0xff, 'I', 'N', 'L']
 
 const format_version: u8 = 1
 const header_size = 5

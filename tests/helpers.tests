@@ -12,6 +12,14 @@ pub fn layer_of(base: Base, words: Str) -> Layer {
   layer
 }
 
+// Adds "width", the temporary "tmp1", and "height".
+pub fn sample_layer(base: Base) -> Layer {
+  var layer = layer_of(base, "width")
+  _ = layer.intern_temporary("tmp1")
+  _ = layer.intern("height")
+  layer
+}
+
 pub fn merged_with(base: Base, words: Str) -> Base { base.merge([layer_of(base, words)]).base }
 
 pub fn reloaded(base: Base) -> Base { Base.load(base.save()) }
