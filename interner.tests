@@ -68,3 +68,61 @@ test "words that were chosen to collide in one table are spread out in the next"
   slots = Set.of(chosen.map(word => attacked.words.hash(word) % 256))
   expect chosen.size > 30 and slots.size > chosen.size / 2
 }
+
+test "words that were chosen to collide under a saved key are spread out once they're loaded" {
+  var studied = Table.new()
+  chosen = List.filled_by(25_600, n => "{n}").filter(word => studied.words.hash(word) % 256 == 0)
+  for word in chosen { _ = studied.intern(word) }
+  saved = studied.freeze().save()
+  attacked = Base.load(saved)
+  slots = Set.of(chosen.map(word => attacked.words.hash(word) % 256))
+  expect chosen.size > 30 and slots.size > chosen.size / 2
+  expect Base.load(saved).words.key != attacked.words.key
+}
+
+// ## Forged bytes, whose checksum is right
+
+fn forge_base(words: Str, earlier_ends: [Size], end: Size) -> List<u8> {
+  var out = header(base_tag)
+  forged = SavedBase {
+    key: [0; 16],
+    earlier: earlier_ends.map(generation_ending_at),
+    latest: generation_ending_at(end),
+    words: words.bytes.words().list(),
+  }
+
+  bytes.encode_to(forged, edit out)
+  with_checksum(out)
+}
+
+fn forge_layer(base: Base, words: Str, ends: [Size], flag_count: Size) -> List<u8> {
+  var out = header(layer_tag)
+  forged = SavedLayer {
+    base: base.lineage.latest,
+    generations: ends.map(generation_ending_at),
+    words: words.bytes.words().list(),
+    is_kept: List.filled(flag_count, true),
+  }
+
+  bytes.encode_to(forged, edit out)
+  with_checksum(out)
+}
+
+fn generation_ending_at(end: Size) -> Generation { Generation { stamp: Stamp.from_bits(7), end } }
+
+test "a forged base is refused if it repeats a word, or its history doesn't fit its words" {
+  expect Base.load(forge_base("a b", [], 2)).size() == 2
+  expect Base.load(forge_base("a b a", [], each(2, 3))) fails Damaged {}
+  expect Base.load(forge_base("a b", [], each(1, 3, 1 << 40))) fails Damaged {}
+  expect Base.load(forge_base("a b", [3], 2)) fails Damaged {}
+  expect Base.load(forge_base("a b", [1, 0], 2)) fails Damaged {}
+}
+
+test "a forged layer is refused if it repeats its own word or its base's, or its parts disagree" {
+  base = Base.load(forge_base("if", [], 1))
+  expect base.load_layer(forge_layer(base, "a b", [2, 3], 2)).size() == 3
+  expect base.load_layer(forge_layer(base, each("a a", "a if"), [], 2)) fails Damaged {}
+  expect base.load_layer(forge_layer(base, "a b", [3], each(1, 3))) fails Damaged {}
+  expect base.load_layer(forge_layer(base, "a b", [4], 2)) fails Damaged {}
+  expect base.load_layer(forge_layer(base, "a b", [3, 2], 2)) fails Damaged {}
+}

@@ -1,5 +1,8 @@
 import bytes
-import interner { ForeignLayer, ForeignSymbol, Full, NotText, UnknownNumber }
+import interner {
+  Damaged, ForeignLayer, ForeignSymbol, Full, NotText, UnknownNumber, UnknownVersion, WrongBase,
+  WrongKind,
+}
 import ./helpers { base_of, layer_of }
 
 test "symbols from many merges sort by their numbers, whatever their stamps" {
@@ -30,4 +33,8 @@ test "each failure says what went wrong" {
   expect "{ForeignLayer { index: 2 }}" == "layer 2 was started on another base"
   expect "{UnknownNumber { number: 3 }}" == "the merged layer had no symbol #3"
   expect "{Full {}}" == "there are no numbers left for another word"
+  expect "{WrongKind {}}" == "these bytes aren't the kind of thing that's being loaded"
+  expect "{UnknownVersion { version: 2 }}" == "these bytes are in an unknown format, version 2"
+  expect "{Damaged {}}" == "these bytes were damaged after they were saved"
+  expect "{WrongBase {}}" == "the saved layer was started on another base"
 }
