@@ -1,7 +1,7 @@
 // A base can be merged more than once, so bases form a tree. These tests look for one branch that
 // takes another's symbol or layer, and know nothing of how stamps are made.
 import interner { Base, ForeignLayer, ForeignSymbol }
-import ./helpers { base_of, layer_of }
+import ./helpers { base_of, layer_of, reloaded }
 
 fn with_words(base: Base, words: [Text]) -> Base {
   base.merge([layer_of(base, words.join(" "))]).base
@@ -61,5 +61,25 @@ test "in a tree of merges, two bases share just what their common history gave" 
 
   for ours in branches {
     for theirs in branches { expect_only_history_is_shared(ours, theirs) }
+  }
+}
+
+test "a tree of merges is the same if each base is saved and loaded" (merges: Merges) {
+  root = base_of("")
+  var branches: List<Branch> = [Branch { base: root, history: [] }]
+  var loaded: List<Branch> = [Branch { base: reloaded(root), history: [] }]
+  for merge in merges {
+    parent = merge.parent % branches.size
+    words = merge.words.map(word => "{word.name}")
+    branches.push(branches[parent].merged_with(words))
+    next = loaded[parent].merged_with(words)
+    loaded.push(Branch { ..next, base: reloaded(next.base) })
+  }
+
+  for ours in loaded {
+    for theirs in branches {
+      expect_only_history_is_shared(ours, theirs)
+      expect (ours.base.save() == theirs.base.save()) == (ours.history == theirs.history)
+    }
   }
 }

@@ -1,0 +1,69 @@
+// Saves, loads and adds to layers in any order, beside a plain version that's written from the
+// ticket. There a layer is a list of entries, and saving or loading it just copies the list.
+import interner { Base, ForeignSymbol, Layer, Symbol, Translation }
+import ./helpers { base_of, merged_with, reloaded }
+
+type Word = a | b | c | d | e
+type Action = keep(Word) | scratch(Word) | save | load
+data Step { pick: u8, action: Action }
+type Steps = List<Step> where it.size <= 40
+
+// `step` is the one that first interned the word, and stands for its symbol.
+data Entry { step: Int, word: Text, is_kept: Bool }
+
+fn expect_entries(
+  layer: Layer,
+  entries: [Entry],
+  symbols: Map<Int, Symbol>,
+  translation: Translation,
+  merged: Base,
+) {
+  expect layer.size() == 1 + entries.size
+  for step, symbol in symbols {
+    if entries.first_where(entry => entry.step == step) is some(entry) {
+      expect layer.text(symbol) == entry.word and layer.find(entry.word) == symbol
+      expected = if entry.is_kept { merged.find(entry.word) } else { none }
+      expect translation.translate(symbol) == expected
+    } else {
+      expect layer.word(symbol) fails ForeignSymbol { .. }
+      expect translation.translate(symbol) fails ForeignSymbol { .. }
+    }
+  }
+}
+
+test "a tree of saved and loaded layers agrees with copied lists" (steps: Steps) {
+  base = base_of("if")
+  var layers: List<Layer> = [base.new_layer()], models: List<List<Entry>> = [[]]
+  var saves: List<(List<u8>, List<Entry>)> = [(layers[0].save(), [])]
+  var symbols = Map<Int, Symbol>()
+  for at, step in steps {
+    job = layers.size - 1 - step.pick % layers.size
+    match step.action {
+      :keep(word) | :scratch(word) => {
+        is_kept = step.action is :keep(_)
+        edit layer = layers[job]
+        symbol = if is_kept { layer.intern(word.name) } else { layer.intern_temporary(word.name) }
+        if edit models[job].first_where(entry => entry.word == word.name) is some(entry) {
+          expect symbols.get(entry.step) == symbol
+          if is_kept { entry.is_kept = true }
+        } else {
+          models[job].push(Entry { step: at, word: "{word.name}", is_kept })
+          symbols[at] = symbol
+        }
+      }
+      :save => saves.push((layers[job].save(), models[job]))
+      :load => {
+        (saved, model) = saves[saves.size - 1 - step.pick % saves.size]
+        layers.push(reloaded(base).load_layer(saved))
+        models.push(model)
+      }
+    }
+  }
+
+  merged = base.merge(layers)
+  kept = models.flat_map(entries => entries.filter(entry => entry.is_kept)).map(entry => entry.word)
+  expect merged.base.save() == merged_with(base, kept.join(" ")).save()
+  for job, layer in layers {
+    expect_entries(layer, models[job], symbols, merged.translations[job], merged.base)
+  }
+}
