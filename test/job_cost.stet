@@ -7,7 +7,7 @@ const job_count = 20_000
 // The timings should be about equal, and this leaves room for a busy machine.
 const allowed_ratio = 5
 
-data TooSlow { base_has: Text, took: Duration, usual: Duration }
+data TooSlow { work: Text, took: Duration, usual: Duration }
 
 fn base_of_size(word_count: Int) -> Base {
   var names = Table.new()
@@ -44,24 +44,49 @@ fn run_jobs(base: Base) {
   }
 }
 
+fn retry_job(base: Base) {
+  var layer = base.new_layer()
+  _ = layer.intern("new")
+  for _ in 0..job_count { layer = base.load_layer(layer.save()) }
+}
+
 // Returns the best of several runs, since other programs can only slow one down.
-fn time_jobs(base: Base) -> Duration {
+fn best_time<E>(work: fn() fails E) -> Duration fails E {
   times = List.filled_by(7, _ => {
     start = Clock.monotonic()
-    run_jobs(base)
+    work()
     Clock.monotonic() - start
   })
 
   times.sorted()[0]
 }
 
+fn compare(work: Str, took: Duration, usual: Duration) {
+  if took > usual * allowed_ratio { fail TooSlow { work, took, usual } }
+}
+
 fn expect_usual_cost(base_has: Str, base: Base) {
-  usual = time_jobs(base_of_size(1))
-  took = time_jobs(base)
-  if took > usual * allowed_ratio { fail TooSlow { base_has, took, usual } }
+  small = base_of_size(1)
+  compare("jobs on {base_has}", best_time(() => run_jobs(base)), best_time(() => run_jobs(small)))
+  compare(
+    "retries on {base_has}",
+    best_time(() => retry_job(base)),
+    best_time(() => retry_job(small)),
+  )
+}
+
+// `large` has a hundred times as many merges behind it.
+fn expect_linear_loading(small: Base, large: Base) {
+  usual = best_time(() => {
+    for _ in 0..100 { _ = Base.load(small.save()) }
+  })
+
+  compare("loading a long history", best_time(() => { _ = Base.load(large.save()) }), usual)
 }
 
 fn main() {
   expect_usual_cost("many words", base_of_size(200_000))
-  expect_usual_cost("many merges", base_after_merges(20_000))
+  much_merged = base_after_merges(20_000)
+  expect_usual_cost("many merges", much_merged)
+  expect_linear_loading(base_after_merges(200), much_merged)
 }
