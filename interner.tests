@@ -83,7 +83,6 @@ test "words that were chosen to collide under a saved key are spread out once th
 // ## Forged bytes, whose checksum is right
 
 fn forge_base(words: Str, earlier_ends: [Size], end: Size) -> List<u8> {
-  var out = header(base_tag)
   forged = SavedBase {
     key: [0; 16],
     earlier: earlier_ends.map(generation_ending_at),
@@ -91,12 +90,10 @@ fn forge_base(words: Str, earlier_ends: [Size], end: Size) -> List<u8> {
     words: words.bytes.words().list(),
   }
 
-  bytes.encode_to(forged, edit out)
-  with_checksum(out)
+  wrap(base_tag, forged)
 }
 
 fn forge_layer(base: Base, words: Str, ends: [Size], flag_count: Size) -> List<u8> {
-  var out = header(layer_tag)
   forged = SavedLayer {
     base: base.lineage.latest,
     generations: ends.map(generation_ending_at),
@@ -104,8 +101,7 @@ fn forge_layer(base: Base, words: Str, ends: [Size], flag_count: Size) -> List<u
     is_kept: List.filled(flag_count, true),
   }
 
-  bytes.encode_to(forged, edit out)
-  with_checksum(out)
+  wrap(layer_tag, forged)
 }
 
 fn generation_ending_at(end: Size) -> Generation { Generation { stamp: Stamp.from_bits(7), end } }

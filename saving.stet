@@ -71,27 +71,25 @@ data SavedBase is Bytes {
 // Returns bytes that `Base.load` turns back into this base. They hold the secret hash key, so keep
 // them from whoever writes your input.
 pub fn Base.save(self) -> List<u8> {
-  var out = header(base_tag)
   Lineage { key, earlier, latest } = @lineage.value
-  bytes.encode_to(SavedBase { key, earlier, latest, words: @words.list() }, edit out)
-  with_checksum(out)
+  wrap(base_tag, SavedBase { key, earlier, latest, words: @words.list() })
 }
 
 // Returns the base that was saved, which accepts and rejects the same symbols and layers.
 pub fn Base.load(saved: [u8]) -> Base fails WrongKind | UnknownVersion | Damaged uses Random {
   // The index gets a new key. With the saved one, forged bytes could hold a key together with words
   // that collide under it, and take quadratic time to load.
-  Base.decode(body_of(saved, base_tag), index_key: random_key())
+  Base.decode(saved, index_key: random_key())
 }
 
-fn Base.decode(body: [u8], index_key: HashKey) -> Base fails Damaged {
-  saved = bytes.try_decode<SavedBase>(body) else fail Damaged {}
-  words = indexed(saved.words, index_key)
-  if saved.latest.end != words.size() or not are_in_order(saved.earlier, words.size()) {
+fn Base.decode(saved: [u8], index_key: HashKey) -> Base fails WrongKind | UnknownVersion | Damaged {
+  body = bytes.try_decode<SavedBase>(body_of(saved, base_tag)) else fail Damaged {}
+  words = indexed(body.words, index_key)
+  if body.latest.end != words.size() or not are_in_order(body.earlier, words.size()) {
     fail Damaged {}
   }
 
-  lineage = Lineage { key: saved.key, earlier: saved.earlier, latest: saved.latest }
+  lineage = Lineage { key: body.key, earlier: body.earlier, latest: body.latest }
   Base { lineage: Frozen.of(lineage), words: Frozen.of(words) }
 }
 
@@ -114,37 +112,43 @@ data SavedLayer is Bytes {
 // Returns bytes that `Base.load_layer` turns into a copy of this layer as it is now. They hold the
 // layer's own words, and none of its base's.
 pub fn Layer.save(self) -> List<u8> {
-  // A layer that has added no word has stamped no symbol, so retrying a job doesn't make it grow.
+  body = SavedLayer {
+    base: @base.lineage.latest,
+    generations: @generations(),
+    words: @own_words.list(),
+    is_kept: copy @is_kept,
+  }
+
+  wrap(layer_tag, body)
+}
+
+// A stamp that's on no symbol is left out, so that retrying a job doesn't make its layer grow.
+fn Layer.generations(self) -> List<Generation> {
   var generations = copy @inherited
   if @size() > (generations.last()?.end else @base.size()) {
     generations.push(Generation { stamp: @stamp, end: @size() })
   }
 
-  var out = header(layer_tag)
-  base = @base.lineage.latest
-  bytes.encode_to(
-    SavedLayer { base, generations, words: @own_words.list(), is_kept: @is_kept },
-    edit out,
-  )
-  with_checksum(out)
+  generations
 }
 
 // Returns a layer of this base that has the saved one's symbols and temporary words. It gets a new
 // stamp, so it shares no later symbol with the original, or with another load of the same bytes.
 pub fn Base.load_layer(self, saved: [u8]) -> Layer
     fails WrongKind | UnknownVersion | Damaged | WrongBase uses Random {
-  @decode_layer(body_of(saved, layer_tag), Stamp.random())
+  @decode_layer(saved, Stamp.random())
 }
 
-fn Base.decode_layer(self, body: [u8], stamp: Stamp) -> Layer fails Damaged | WrongBase {
-  saved = bytes.try_decode<SavedLayer>(body) else fail Damaged {}
-  if saved.base != @lineage.latest { fail WrongBase {} }
-  if saved.words.any(word => @find(word) is not none) { fail Damaged {} }
-  size = @size() + saved.words.size
-  if size > max_words or saved.is_kept.size != saved.words.size { fail Damaged {} }
-  if not are_in_order(saved.generations, size) { fail Damaged {} }
-  own_words = indexed(saved.words, @words.key)
-  Layer { base: self, inherited: saved.generations, stamp, own_words, is_kept: saved.is_kept }
+fn Base.decode_layer(self, saved: [u8], stamp: Stamp) -> Layer
+    fails WrongKind | UnknownVersion | Damaged | WrongBase {
+  body = bytes.try_decode<SavedLayer>(body_of(saved, layer_tag)) else fail Damaged {}
+  if body.base != @lineage.latest { fail WrongBase {} }
+  if body.words.any(word => @find(word) is not none) { fail Damaged {} }
+  size = @size() + body.words.size
+  if size > max_words or body.is_kept.size != body.words.size { fail Damaged {} }
+  if not are_in_order(body.generations, size) { fail Damaged {} }
+  own_words = indexed(body.words, @words.key)
+  Layer { base: self, inherited: body.generations, stamp, own_words, is_kept: body.is_kept }
 }
 
 // ## The envelope
@@ -160,9 +164,9 @@ const format_version: u8 = 1
 const header_size = 5
 const checksum_size = 8
 
-fn header(tag: Tag) -> List<u8> { (copy tag[..]) + [format_version] }
-
-fn with_checksum(take out: List<u8>) -> List<u8> {
+fn wrap<T: Bytes<bytes.Anywhere>>(tag: Tag, body: T) -> List<u8> {
+  var out = (copy tag[..]) + [format_version]
+  bytes.encode_to(body, edit out)
   out.put_be64(crc.crc64(0, out))
   out
 }
