@@ -65,3 +65,8 @@ pub fn Base.text(self, symbol: Symbol) -> Str fails ForeignSymbol | NotText {
 
 // The words in the order of their numbers.
 pub spec fn Base.contents(self) -> [List<u8>] { @words.contents() }
+
+// The two have one history and the same words. Only the index may differ, as a loaded copy's does.
+pub spec fn Base.is_same_as(self, other: Base) -> Bool {
+  identical(@lineage, other.lineage) and @contents() == other.contents()
+}

@@ -32,6 +32,7 @@ pub unique type Layer {
 pub fn Base.new_layer(self) -> Layer uses Random {
   claim identical(result.base, self), result.size() == @size()
   claim last Stamp.random returned drawn and result.stamp == drawn
+  claim result.inherited.is_empty()
   claim every symbol: Symbol {
     if @has(symbol) { result.word(symbol) == @word(symbol) }
   }

@@ -39,8 +39,18 @@ fn stamp_of(number: Int, earlier: [Generation], latest: Stamp) -> Stamp {
 
 // Whether no generation ends before the one before it, or after `size`.
 fn are_in_order(generations: [Generation], size: Size) -> Bool {
+  claim result == every j, generation in generations {
+    generation.end <= size and every i in 0..j { generations[i].end <= generation.end }
+  }
+
   var end = 0
-  for generation in generations {
+  for at, generation in generations {
+    invariant end == if at == 0 { 0 } else { generations[at - 1].end }
+    invariant every j in 0..at {
+      generations[j].end <= end <= size
+        and every i in 0..j { generations[i].end <= generations[j].end }
+    }
+
     if not end <= generation.end <= size { return false }
     end = generation.end
   }

@@ -71,18 +71,34 @@ data SavedBase is Bytes {
 // Returns bytes that `Base.load` turns back into this base. They hold the secret hash key, so keep
 // them from whoever writes your input.
 pub fn Base.save(self) -> List<u8> {
+  claim @saves_as(result)
+  claim terminates
+
   Lineage { key, earlier, latest } = @lineage.value
   wrap(base_tag, SavedBase { key, earlier, latest, words: @words.list() })
 }
 
 // Returns the base that was saved, which accepts and rejects the same symbols and layers.
 pub fn Base.load(saved: [u8]) -> Base fails WrongKind | UnknownVersion | Damaged uses Random {
+  claim every base: Base {
+    if base.saves_as(saved) { succeeds and result.is_same_as(base) }
+  }
+
+  claim if succeeds { last random_key returned drawn and result.words.key == drawn }
+
   // The index gets a new key. With the saved one, forged bytes could hold a key together with words
   // that collide under it, and take quadratic time to load.
   Base.decode(saved, index_key: random_key())
 }
 
 fn Base.decode(saved: [u8], index_key: HashKey) -> Base fails WrongKind | UnknownVersion | Damaged {
+  claim every base: Base {
+    if base.saves_as(saved) { succeeds and result.is_same_as(base) }
+  }
+
+  claim if succeeds { is_intact(saved, base_tag) and result.words.key == index_key }
+  claim terminates
+
   body = bytes.try_decode<SavedBase>(body_of(saved, base_tag)) else fail Damaged {}
   words = indexed(body.words, index_key)
   if body.latest.end != words.size() or not are_in_order(body.earlier, words.size()) {
@@ -94,6 +110,10 @@ fn Base.decode(saved: [u8], index_key: HashKey) -> Base fails WrongKind | Unknow
 }
 
 fn indexed(words: [[u8]], key: HashKey) -> WordSet fails Damaged {
+  claim if has_no_repeats(words) and words.size <= max_words {
+    succeeds and result.contents() == words
+  }
+
   var set = WordSet.new(key)
   set.add_all(words) catch Full {} { fail Damaged {} }
   if set.size() != words.size { fail Damaged {} }  // A word was there twice.
@@ -112,6 +132,9 @@ data SavedLayer is Bytes {
 // Returns bytes that `Base.load_layer` turns into a copy of this layer as it is now. They hold the
 // layer's own words, and none of its base's.
 pub fn Layer.save(self) -> List<u8> {
+  claim @saves_as(result)
+  claim terminates
+
   body = SavedLayer {
     base: @base.lineage.latest,
     generations: @generations(),
@@ -124,6 +147,8 @@ pub fn Layer.save(self) -> List<u8> {
 
 // A stamp that's on no symbol is left out, so that retrying a job doesn't make its layer grow.
 fn Layer.generations(self) -> List<Generation> {
+  claim @is_stamped_by(result)
+
   var generations = copy @inherited
   if @size() > (generations.last()?.end else @base.size()) {
     generations.push(Generation { stamp: @stamp, end: @size() })
@@ -136,11 +161,32 @@ fn Layer.generations(self) -> List<Generation> {
 // stamp, so it shares no later symbol with the original, or with another load of the same bytes.
 pub fn Base.load_layer(self, saved: [u8]) -> Layer
     fails WrongKind | UnknownVersion | Damaged | WrongBase uses Random {
+  claim every layer: Layer {
+    if layer.saves_as(saved) and layer.base.is_same_as(self) {
+      succeeds and result.is_copy_of(layer)
+    }
+  }
+
+  claim every layer: Layer {
+    if layer.saves_as(saved) and layer.base.lineage.latest != @lineage.latest { fails WrongBase {} }
+  }
+
+  claim if succeeds { identical(result.base, self) }
+  claim if succeeds { last Stamp.random returned drawn and result.stamp == drawn }
+
   @decode_layer(saved, Stamp.random())
 }
 
 fn Base.decode_layer(self, saved: [u8], stamp: Stamp) -> Layer
     fails WrongKind | UnknownVersion | Damaged | WrongBase {
+  claim every layer: Layer {
+    if layer.saves_as(saved) and layer.base.is_same_as(self) {
+      succeeds and result.is_copy_of(layer)
+    }
+  }
+
+  claim terminates
+
   body = bytes.try_decode<SavedLayer>(body_of(saved, layer_tag)) else fail Damaged {}
   if body.base != @lineage.latest { fail WrongBase {} }
   if body.words.any(word => @find(word) is not none) { fail Damaged {} }
@@ -165,6 +211,8 @@ const header_size = 5
 const checksum_size = 8
 
 fn wrap<T: Bytes<bytes.Anywhere>>(tag: Tag, body: T) -> List<u8> {
+  claim is_intact(result, tag) and has_body(result, body)
+
   var out = (copy tag[..]) + [format_version]
   bytes.encode_to(body, edit out)
   out.put_be64(crc.crc64(0, out))
@@ -173,6 +221,9 @@ fn wrap<T: Bytes<bytes.Anywhere>>(tag: Tag, body: T) -> List<u8> {
 
 // The version is checked before the checksum, which another version may work out differently.
 fn body_of(saved: [u8], tag: Tag) -> [u8] fails WrongKind | UnknownVersion | Damaged {
+  claim succeeds == is_intact(saved, tag)
+  claim if succeeds { result == saved[header_size..saved.size - checksum_size] }
+
   if not saved.starts_with(tag) { fail WrongKind {} }
   version = saved.get(tag.size) else fail Damaged {}
   if version != format_version { fail UnknownVersion { version } }

@@ -22,6 +22,8 @@ pub fn Table.new() -> Table uses Random {
 }
 
 fn random_key() -> HashKey {
+  claim last Random.bytes returned drawn and result[..] == drawn
+
   var key: HashKey = [0; 16]
   key.copy_from(Random.bytes(key.size))
   key

@@ -50,7 +50,11 @@ pub fn WordSet.word(self, index: Int) -> [u8] {
 }
 
 // Returns the words in the order of their indexes, without copying them.
-pub fn WordSet.list(self) -> List<[u8]> { List.filled_by(@size(), index => @word(index)) }
+pub fn WordSet.list(self) -> List<[u8]> {
+  claim result == @contents()
+
+  List.filled_by(@size(), index => @word(index))
+}
 
 // The methods below take a word's hash, so that sets with the same key can share the work.
 pub fn WordSet.hash(self, word: [u8]) -> u32 { hash_of(@key, word) }

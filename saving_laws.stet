@@ -1,0 +1,82 @@
+// What saving and loading promise. Nothing here is compiled.
+
+part of interner
+
+pub proof fn symbol_loads_back(symbol: Symbol) { claim Symbol.load(symbol.save()) == symbol }
+
+// `Base.load` returns the same base in this sense, so it changes no answer.
+pub proof fn same_base_reads_the_same(ours: Base, theirs: Base, symbol: Symbol) {
+  require ours.is_same_as(theirs)
+
+  claim ours.has(symbol) == theirs.has(symbol)
+  claim if ours.has(symbol) { ours.word(symbol) == theirs.word(symbol) }
+}
+
+pub proof fn same_base_saves_the_same(ours: Base, theirs: Base) {
+  require ours.is_same_as(theirs)
+
+  claim ours.save() == theirs.save()
+}
+
+// `Base.load_layer` returns such a copy, so it changes no answer.
+pub proof fn copied_layer_reads_the_same(ours: Layer, theirs: Layer, symbol: Symbol, word: [u8]) {
+  require ours.is_copy_of(theirs)
+
+  claim ours.has(symbol) == theirs.has(symbol), ours.keeps(word) == theirs.keeps(word)
+  claim if ours.has(symbol) { ours.word(symbol) == theirs.word(symbol) }
+}
+
+// The two differ only in their indexes, and in the stamps that they'll give to later words.
+pub spec fn Layer.is_copy_of(self, other: Layer) -> Bool {
+  @base.is_same_as(other.base)
+    and @own_words.contents() == other.own_words.contents()
+    and @is_kept == other.is_kept
+    and other.is_stamped_by(@inherited)
+}
+
+// ## What saved bytes hold
+
+pub spec fn Base.saves_as(self, saved: [u8]) -> Bool {
+  is_intact(saved, base_tag) and any body: SavedBase {
+    has_body(saved, body)
+      and body.key == @lineage.key
+      and body.earlier == @lineage.earlier
+      and body.latest == @lineage.latest
+      and body.words == @contents()
+  }
+}
+
+pub spec fn Layer.saves_as(self, saved: [u8]) -> Bool {
+  is_intact(saved, layer_tag) and any body: SavedLayer {
+    has_body(saved, body)
+      and body.base == @base.lineage.latest
+      and @is_stamped_by(body.generations)
+      and body.words == @own_words.contents()
+      and body.is_kept == @is_kept
+  }
+}
+
+// These generations give each of the layer's own numbers its stamp, and cover no later number.
+spec fn Layer.is_stamped_by(self, generations: [Generation]) -> Bool {
+  is_ordered = every j, generation in generations {
+    generation.end <= @size() and every i in 0..j { generations[i].end <= generation.end }
+  }
+
+  is_ordered and every number in @base.size()..@size() {
+    generations.first_where(generation => number < generation.end)?.stamp
+      == @own_symbol(number).stamp
+  }
+}
+
+// The bytes have this tag, the current version and the right checksum.
+spec fn is_intact(saved: [u8], tag: Tag) -> Bool {
+  end = saved.size - 8
+  end >= 5
+    and saved[..4] == tag[..]
+    and saved[4] == 1
+    and big_endian(saved[end..]) == crc.crc64_of(0, saved[..end])
+}
+
+spec fn has_body<T: Bytes<bytes.Anywhere>>(saved: [u8], body: T) -> Bool {
+  saved.size >= 13 and bytes.spells(saved[5..saved.size - 8], body)
+}
