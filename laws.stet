@@ -41,7 +41,7 @@ pub proof fn base_rejects_strangers(base: Base, symbol: Symbol) {
 
 // Two layers that were started separately on one base have only its symbols in common.
 pub proof fn siblings_share_only_the_base(ours: Layer, theirs: Layer, symbol: Symbol) {
-  require identical(ours.base, theirs.base)
+  require ours.base.is_same_as(theirs.base)
   require every stamp: Stamp { not (ours.has_stamp(stamp) and theirs.has_stamp(stamp)) }
 
   claim (ours.has(symbol) and theirs.has(symbol)) == ours.base.has(symbol)
@@ -50,7 +50,7 @@ pub proof fn siblings_share_only_the_base(ours: Layer, theirs: Layer, symbol: Sy
 // A merge numbers its new words in the order of their bytes, and fails only if they don't fit. A
 // word that several layers kept counts once, and a temporary one doesn't count.
 pub proof fn merge_appends_in_byte_order(base: Base, layers: [Layer]) {
-  require every layer in layers { identical(layer.base, base) }
+  require every layer in layers { layer.base.is_same_as(base) }
 
   claim if new_words(layers) returns added {
     if base.size() + added.size <= max_words {
@@ -107,7 +107,7 @@ pub proof fn merge_ignores_order(base: Base, layers: [Layer], reordered: [Layer]
 
 // A job's symbol translates to one for the same word, and to none only if it was temporary.
 pub proof fn translation_keeps_words(base: Base, layers: [Layer], job: Size, symbol: Symbol) {
-  require job < layers.size, identical(layers[job].base, base), layers[job].has(symbol)
+  require job < layers.size, layers[job].base.is_same_as(base), layers[job].has(symbol)
 
   claim if base.merge(layers) returns merged {
     match merged.translations[job].translate(symbol) {
@@ -119,7 +119,7 @@ pub proof fn translation_keeps_words(base: Base, layers: [Layer], job: Size, sym
 
 // A job's temporary word translates to none, whatever the other jobs kept.
 pub proof fn translation_drops_temporaries(base: Base, layers: [Layer], job: Size, symbol: Symbol) {
-  require job < layers.size, identical(layers[job].base, base), layers[job].has(symbol)
+  require job < layers.size, layers[job].base.is_same_as(base), layers[job].has(symbol)
   require not base.has(symbol), not layers[job].keeps(layers[job].word(symbol))
 
   claim if base.merge(layers) returns merged { merged.translations[job].translate(symbol) is none }

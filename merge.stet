@@ -22,7 +22,7 @@ pub ForeignLayer is Shown {
 // This base and the layers are left as they were. The new base shares this one's full chunks of
 // bytes, but copies its index, so merge many layers at a time.
 pub fn Base.merge(self, layers: [Layer]) -> Merged fails ForeignLayer | Full {
-  spec are_ours = every layer in layers { identical(layer.base, self) }
+  spec are_ours = every layer in layers { layer.base.is_same_as(self) }
 
   claim terminates
   claim if are_ours and @size() + layers.sum(layer => layer.is_kept.size) <= max_words { succeeds }
@@ -48,7 +48,7 @@ pub fn Base.merge(self, layers: [Layer]) -> Merged fails ForeignLayer | Full {
   }
 
   claim if fails ForeignLayer { index } {
-    0 <= index < layers.size and not identical(layers[index].base, self)
+    0 <= index < layers.size and not layers[index].base.is_same_as(self)
   }
 
   // Even a layer of an earlier base is refused. Otherwise jobs could be merged as they finish, and

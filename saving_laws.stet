@@ -26,6 +26,27 @@ pub proof fn copied_layer_reads_the_same(ours: Layer, theirs: Layer, symbol: Sym
   claim if ours.has(symbol) { ours.word(symbol) == theirs.word(symbol) }
 }
 
+// Merges that add the same words to a base and to its loaded copy give equal symbols.
+pub proof fn same_base_merges_the_same(ours: Base, theirs: Base, left: [Layer], right: [Layer]) {
+  require ours.is_same_as(theirs)
+  require every layer in left { layer.base.is_same_as(ours) }
+  require every layer in right { layer.base.is_same_as(theirs) }
+  require every word: List<u8> { any_keeps(left, word) == any_keeps(right, word) }
+
+  claim (ours.merge(left) succeeds) == (theirs.merge(right) succeeds)
+  claim if ours.merge(left) returns first and theirs.merge(right) returns second {
+    first.base.is_same_as(second.base)
+  }
+
+  merge_appends_in_byte_order(ours, left)
+  merge_appends_in_byte_order(theirs, right)
+  if new_words(left) returns first_words and new_words(right) returns second_words {
+    prove every word in first_words { any_keeps(right, word) and second_words.has(word) }
+    prove every word in second_words { any_keeps(left, word) and first_words.has(word) }
+    same_members_sorted(first_words, second_words, (a, b) => a < b)
+  }
+}
+
 // The two differ only in their indexes, and in the stamps that they'll give to later words.
 pub spec fn Layer.is_copy_of(self, other: Layer) -> Bool {
   @base.is_same_as(other.base)
