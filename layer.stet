@@ -22,11 +22,7 @@ pub unique type Layer {
   }
   claim every method { identical(@base, old @base) and @stamp == old @stamp }
   claim every method { @inherited == old @inherited }
-  claim every method {
-    every symbol: Symbol {
-      if (old self).has(symbol) { @has(symbol) and @word(symbol) == (old self).word(symbol) }
-    }
-  }
+  claim every method { @continues(old self) }
 
 // Starts a layer, in constant time. Neither the base nor any other layer sees what it adds.
 pub fn Base.new_layer(self) -> Layer uses Random {
@@ -135,4 +131,15 @@ pub spec fn Layer.contents(self) -> [List<u8>] { @base.contents() + @own_words.c
 // Whether the layer brings this word to a merge.
 pub spec fn Layer.keeps(self, word: [u8]) -> Bool {
   any index, own in @own_words.contents() { own == word and @is_kept[index] }
+}
+
+// The earlier layer's symbols have the same words here, and any others have this layer's own stamp.
+pub spec fn Layer.continues(self, earlier: Layer) -> Bool {
+  every symbol: Symbol {
+    if earlier.has(symbol) {
+      @has(symbol) and @word(symbol) == earlier.word(symbol)
+    } else {
+      not @has(symbol) or symbol.stamp == @stamp
+    }
+  }
 }

@@ -23,6 +23,7 @@ pub proof fn copied_layer_reads_the_same(ours: Layer, theirs: Layer, symbol: Sym
   require ours.is_copy_of(theirs)
 
   claim ours.has(symbol) == theirs.has(symbol), ours.keeps(word) == theirs.keeps(word)
+  claim ours.continues(theirs)
   claim if ours.has(symbol) { ours.word(symbol) == theirs.word(symbol) }
 }
 
@@ -44,6 +45,67 @@ pub proof fn same_base_merges_the_same(ours: Base, theirs: Base, left: [Layer], 
     prove every word in first_words { any_keeps(right, word) and second_words.has(word) }
     prove every word in second_words { any_keeps(left, word) and first_words.has(word) }
     same_members_sorted(first_words, second_words, (a, b) => a < b)
+  }
+}
+
+// A layer still continues the one that it was loaded from, whatever it has interned since.
+pub proof fn interning_still_continues(saved: Layer, loaded: Layer, later: Layer) {
+  require loaded.continues(saved), later.continues(loaded), later.stamp == loaded.stamp
+
+  claim later.continues(saved)
+}
+
+// The original and its loads share the symbols from before the save, and no later one.
+pub proof fn retries_share_only_the_saved(
+  saved: Layer,
+  ours: Layer,
+  theirs: Layer,
+  symbol: Symbol,
+) {
+  require ours.continues(saved), theirs.continues(saved), ours.stamp != theirs.stamp
+
+  claim (ours.has(symbol) and theirs.has(symbol)) == saved.has(symbol)
+}
+
+// However often a layer is saved and loaded, no symbol is read as two different words.
+pub proof fn no_symbol_has_two_words(states: [Layer], a: Size, b: Size, symbol: Symbol) {
+  require is_history(states), a < states.size, b < states.size
+  require states[a].has(symbol), states[b].has(symbol)
+
+  claim states[a].word(symbol) == states[b].word(symbol)
+
+  traces_back(states, a, symbol)
+  traces_back(states, b, symbol)
+}
+
+// A symbol has the word that it had at the start, or else in a state of the layer that stamped it.
+proof fn traces_back(states: [Layer], at: Size, symbol: Symbol) {
+  require is_history(states), at < states.size
+  decreases at
+
+  claim if states[0].has(symbol) {
+    states[at].has(symbol) and states[at].word(symbol) == states[0].word(symbol)
+  } else if states[at].has(symbol) {
+    any origin in states {
+      origin.stamp == symbol.stamp
+        and origin.has(symbol)
+        and origin.word(symbol) == states[at].word(symbol)
+    }
+  }
+
+  if states[..at].find_where(parent => states[at].continues(parent)) is some(parent) {
+    traces_back(states, parent, symbol)
+  }
+}
+
+// These are the states that a layer and its loaded copies have been in, oldest first. Interning and
+// loading are both proved to continue an earlier state. What's assumed is that each load draws a
+// stamp of its own, so that two states with one stamp are the same layer at different times.
+pub spec fn is_history(states: [Layer]) -> Bool {
+  every j in 1..states.size {
+    (any i in 0..j { states[j].continues(states[i]) }) and every i in 0..j {
+      if states[i].stamp == states[j].stamp { states[j].continues(states[i]) }
+    }
   }
 }
 
