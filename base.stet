@@ -5,6 +5,7 @@ part of interner
 // An interner that never changes. A copy shares all of its memory.
 pub type Base { lineage: Frozen<Lineage>, words: Frozen<WordSet> }
   claim @lineage.size() == @words.size()
+  claim @lineage.is_hashed_from(@words.contents())
 
 // Turns the table into a base, in constant time. Its symbols stay valid there.
 pub fn Table.freeze(take self) -> Base {

@@ -114,6 +114,21 @@ test "a forged base is refused if it repeats a word, or its history doesn't fit 
   expect Base.load(forge_base("a b", [1, 0], 2)) fails Damaged {}
 }
 
+test "a forged base is refused if a merge's stamp isn't the hash of its words" {
+  var base = Table.new().freeze()
+  for word in ["first", "last"] {
+    var layer = base.new_layer()
+    _ = layer.intern(word)
+    base = base.merge([layer]).base
+  }
+
+  saved = base.save()
+  var forged = try bytes.try_decode<SavedBase>(body_of(saved, base_tag))
+  expect wrap(base_tag, forged) == saved
+  forged.words[each(0, 1)] = "other"
+  expect Base.load(wrap(base_tag, forged)) fails Damaged {}
+}
+
 test "a forged layer is refused if it repeats its own word or its base's, or its parts disagree" {
   base = Base.load(forge_base("if", [], 1))
   expect base.load_layer(forge_layer(base, "a b", [2, 3], 2)).size() == 3

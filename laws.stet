@@ -71,7 +71,8 @@ pub proof fn merge_stamps_with_all_its_words(base: Base, layers: [Layer], symbol
   require not base.has(symbol)
 
   claim if base.merge(layers) returns merged and merged.base.has(symbol) {
-    symbol.stamp.bits() == base.digest_of(merged.base.contents()[base.size()..])
+    added = merged.base.contents()[base.size()..]
+    symbol.stamp.bits() == digest_of(base.lineage.key, base.lineage.latest.stamp, added)
   }
 }
 

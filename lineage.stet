@@ -15,6 +15,13 @@ type Lineage { key: HashKey, earlier: List<Generation>, latest: Generation }
 
 fn Lineage.size(self) -> Size { @latest.end }
 
+// The table's generation is 0, and the latest is `@earlier.size`.
+fn Lineage.generation(self, at: Size) -> Generation {
+  require at <= @earlier.size
+
+  if at < @earlier.size { @earlier[at] } else { @latest }
+}
+
 fn Lineage.followed_by(self, latest: Generation) -> Lineage {
   proved require @size() <= latest.end <= max_words
 

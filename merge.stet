@@ -47,6 +47,16 @@ pub fn Base.merge(self, layers: [Layer]) -> Merged fails ForeignLayer | Full {
     }
   }
 
+  // So its base has exactly these symbols, unless stamps have matched by chance or forgery.
+  claim if succeeds {
+    every layer in layers {
+      if no_stamps_clash(layer.base, self) {
+        layer.base.is_same_as(self)
+          and every symbol: Symbol { layer.base.has(symbol) == @has(symbol) }
+      }
+    }
+  }
+
   claim if fails ForeignLayer { index } {
     0 <= index < layers.size and not layers[index].base.is_same_as(self)
   }
@@ -56,6 +66,12 @@ pub fn Base.merge(self, layers: [Layer]) -> Merged fails ForeignLayer | Full {
   // before it, so the latest stands for the whole history, which is too long to compare each time.
   if layers.find_where(layer => layer.base.lineage.latest != @lineage.latest) is some(index) {
     fail ForeignLayer { index }
+  }
+
+  prove every layer in layers {
+    if no_stamps_clash(layer.base, self) { layer.base.is_same_as(self) }
+  } by {
+    latest_stamp_identifies_a_base(layer.base, self)
   }
 
   base = @extended(new_words(layers))
@@ -109,24 +125,27 @@ fn Base.extended(self, additions: [[u8]]) -> Base fails Full {
   if additions.is_empty() { return self }
   var words = copy @words.value
   words.add_all(additions)
-  generation = Generation { stamp: @next_stamp(words), end: words.size() }
-  Base { lineage: Frozen.of(@lineage.followed_by(generation)), words: Frozen.of(words) }
+  stamp = next_stamp(@lineage.key, @lineage.latest, words, words.size())
+  generation = Generation { stamp, end: words.size() }
+  lineage = @lineage.followed_by(generation)
+  proof stays_hashed(self, lineage, words.contents())
+  Base { lineage: Frozen.of(lineage), words: Frozen.of(words) }
 }
 
 // This is a hash and not a random stamp, so that merges which add the same words to the same base
 // give equal symbols, as well as equal numbers.
-fn Base.next_stamp(self, words: WordSet) -> Stamp {
-  proved require @size() <= words.size()
+fn next_stamp(key: HashKey, parent: Generation, words: WordSet, end: Size) -> Stamp {
+  proved require parent.end <= end <= words.size()
 
-  claim result.bits() == @digest_of(words.contents()[@size()..])
+  claim result.bits() == digest_of(key, parent.stamp, words.contents()[parent.end..end])
 
   // The bits are flipped so that this doesn't simply continue the previous merge's hash, which
   // would give two merges in a row the same stamp as a single merge of all their words.
-  var digest = ~@lineage.latest.stamp.bits()
-  for number in @size()..words.size() {
-    invariant digest == @digest_of(words.contents()[@size()..number])
+  var digest = ~parent.stamp.bits()
+  for number in parent.end..end {
+    invariant digest == digest_of(key, parent.stamp, words.contents()[parent.end..number])
 
-    digest = siphash.siphash13(@lineage.key, digest, words.word(number))
+    digest = siphash.siphash13(key, digest, words.word(number))
   }
 
   Stamp.from_bits(digest)
@@ -195,10 +214,11 @@ pub spec fn any_keeps(layers: [Layer], word: [u8]) -> Bool {
   any layer in layers { layer.keeps(word) }
 }
 
-// A keyed hash of this base's stamp, and then of each added word in turn.
-spec fn Base.digest_of(self, added: [List<u8>]) -> u64 {
-  last = added.last() else return ~@lineage.latest.stamp.bits()
-  siphash.siphash_with_prefix_spec(@lineage.key, @digest_of(added[..added.size - 1]), last, 1, 3)
+// A keyed hash of the old base's stamp, and then of each added word in turn.
+spec fn digest_of(key: HashKey, parent: Stamp, added: [List<u8>]) -> u64 {
+  last = added.last() else return ~parent.bits()
+  earlier = digest_of(key, parent, added[..added.size - 1])
+  siphash.siphash_with_prefix_spec(key, earlier, last, 1, 3)
 }
 
 // Whether the list has each kept word among the layer's first `count`.

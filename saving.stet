@@ -84,6 +84,7 @@ pub fn Base.load(saved: [u8]) -> Base fails WrongKind | UnknownVersion | Damaged
     if base.saves_as(saved) { succeeds and result.is_same_as(base) }
   }
 
+  claim if succeeds { is_intact(saved, base_tag) }
   claim if succeeds { last random_key returned drawn and result.words.key == drawn }
 
   // The index gets a new key. With the saved one, forged bytes could hold a key together with words
@@ -106,7 +107,26 @@ fn Base.decode(saved: [u8], index_key: HashKey) -> Base fails WrongKind | Unknow
   }
 
   lineage = Lineage { key: body.key, earlier: body.earlier, latest: body.latest }
+  if not lineage.has_right_stamps(words) { fail Damaged {} }
   Base { lineage: Frozen.of(lineage), words: Frozen.of(words) }
+}
+
+// A merge takes a base's latest stamp to stand for its whole history, so a loaded base's has to.
+fn Lineage.has_right_stamps(self, words: WordSet) -> Bool {
+  proved require @size() == words.size()
+
+  claim result == @is_hashed_from(words.contents())
+
+  for at, parent in @earlier {
+    invariant every done in 0..=at {
+      @generation(done).stamp.bits() == @due_stamp(done, words.contents())
+    }
+
+    child = @generation(at + 1)
+    if child.stamp != next_stamp(@key, parent, words, child.end) { return false }
+  }
+
+  true
 }
 
 fn indexed(words: [[u8]], key: HashKey) -> WordSet fails Damaged {
@@ -171,7 +191,7 @@ pub fn Base.load_layer(self, saved: [u8]) -> Layer
     if layer.saves_as(saved) and layer.base.lineage.latest != @lineage.latest { fails WrongBase {} }
   }
 
-  claim if succeeds { identical(result.base, self) }
+  claim if succeeds { is_intact(saved, layer_tag) and identical(result.base, self) }
   claim if succeeds { last Stamp.random returned drawn and result.stamp == drawn }
 
   @decode_layer(saved, Stamp.random())

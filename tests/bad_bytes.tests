@@ -66,7 +66,7 @@ test "one kind of thing isn't loaded as another" {
 }
 
 test "changed bytes with a forged checksum are refused, or give each word one symbol" {
-  (kind, base) = (each(Kind.all), base_of("a b c"))
+  (kind, base) = (each(Kind.all), base_of("a b c d e"))
   saved = save_sample(kind, base)
   var loaded_count = 0
   for at in 0..saved.size - 8 {
