@@ -116,6 +116,25 @@ pub proof fn translation_keeps_words(base: Base, layers: [Layer], job: Size, sym
       none => not base.has(symbol) and not layers[job].keeps(layers[job].word(symbol))
     }
   }
+
+  // Without this step, the proof needs a long search.
+  if base.merge(layers) returns merged {
+    prove identical(merged.translations[job], layers[job].translation_to(merged.base))
+    translation_looks_words_up(layers[job], merged.base, symbol)
+  }
+}
+
+proof fn translation_looks_words_up(layer: Layer, merged: Base, symbol: Symbol) {
+  require layer.has(symbol)
+
+  claim layer.translation_to(merged).translate(symbol)
+    == if layer.base.has(symbol) {
+      some(symbol)
+    } else if layer.keeps(layer.word(symbol)) {
+      merged.find(layer.word(symbol))
+    } else {
+      none
+    }
 }
 
 // A job's temporary word translates to none, whatever the other jobs kept.

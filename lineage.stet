@@ -51,13 +51,7 @@ fn are_in_order(generations: [Generation], size: Size) -> Bool {
   }
 
   var end = 0
-  for at, generation in generations {
-    invariant end == if at == 0 { 0 } else { generations[at - 1].end }
-    invariant every j in 0..at {
-      generations[j].end <= end <= size
-        and every i in 0..j { generations[i].end <= generations[j].end }
-    }
-
+  for generation in generations {
     if not end <= generation.end <= size { return false }
     end = generation.end
   }

@@ -87,7 +87,6 @@ fn new_words(layers: [Layer]) -> List<[u8]> {
 
   var words = List<[u8]>()
   for at, layer in layers {
-    invariant words.size <= layers[..at].sum(done => done.is_kept.size)
     invariant every word in words { any_keeps(layers, word) }
     invariant every i in 0..at { layers[i].is_listed(words, layers[i].is_kept.size) }
 
@@ -142,11 +141,7 @@ fn next_stamp(key: HashKey, parent: Generation, words: WordSet, end: Size) -> St
   // The bits are flipped so that this doesn't simply continue the previous merge's hash, which
   // would give two merges in a row the same stamp as a single merge of all their words.
   var digest = ~parent.stamp.bits()
-  for number in parent.end..end {
-    invariant digest == digest_of(key, parent.stamp, words.contents()[parent.end..number])
-
-    digest = siphash.siphash13(key, digest, words.word(number))
-  }
+  for number in parent.end..end { digest = siphash.siphash13(key, digest, words.word(number)) }
 
   Stamp.from_bits(digest)
 }

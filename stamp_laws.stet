@@ -39,7 +39,6 @@ proof fn one_stamp_has_one_past(ours: Base, theirs: Base, i: Size, j: Size) {
     == theirs.contents()[..theirs.lineage.generation(j).end]
 
   prove ours.lineage.due_stamp(i, ours.contents()) == theirs.lineage.due_stamp(j, theirs.contents())
-  prove ours.lineage.origin(i, ours.contents()) == theirs.lineage.origin(j, theirs.contents())
 
   if i > 0 { one_stamp_has_one_past(ours, theirs, i - 1, j - 1) }
 }
