@@ -29,4 +29,4 @@ None.
 - A layer and each of its loaded copies share the symbols from before the save, and reject each other's later ones. Keeping a temporary word in one doesn't affect the others.
 - For words under 64 KB, saved bytes take at most 6 bytes a word besides its own, 24 for each merge behind a base or each load behind a layer, and 128 more. Saving and loading take time in proportion to the bytes, however large a layer's base is.
 - Loading checks the kind, then the version, then the checksum, and only then a layer's base. So damage to the first four bytes is reported as the wrong kind, a changed fifth byte as an unknown version, and no accident as another base's layer.
-- Any 12 bytes load as a symbol, and any other length is the wrong kind.
+- Any 12 bytes load as a symbol, and any other length is the wrong kind. A symbol with a flipped bit loads, and is rejected where it's used.

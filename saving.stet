@@ -37,12 +37,12 @@ pub WrongBase is Shown {
 
 pub const saved_symbol_size = 12
 
-// Returns the number and then the stamp, both big-endian.
+// Returns the number and then the masked stamp, both big-endian.
 pub fn Symbol.save(self) -> [u8; saved_symbol_size] {
   var saved = [u8(0); saved_symbol_size]
   saved.store_be32(0, @number)
   saved.store_be32(4, @stamp.high)
-  saved.store_be32(8, @stamp.low)
+  saved.store_be32(8, @stamp.low ^ mask_for(@number))
   saved
 }
 
@@ -52,9 +52,15 @@ pub fn Symbol.load(saved: [u8]) -> Symbol fails WrongKind {
   claim fails == (saved.size != 12)
 
   if saved.size != saved_symbol_size { fail WrongKind {} }
-  stamp = Stamp { high: saved.load_be32(4), low: saved.load_be32(8) }
-  Symbol { number: saved.load_be32(0), stamp }
+  number = saved.load_be32(0)
+  stamp = Stamp { high: saved.load_be32(4), low: saved.load_be32(8) ^ mask_for(number) }
+  Symbol { number, stamp }
 }
+
+// There's no room for a checksum. With this mask on the stamp, damage to the number spoils the
+// stamp too, so the symbol is rejected and isn't read as another word. No two numbers have the same
+// mask.
+fn mask_for(number: u32) -> u32 { number *% 0x9e37_79b9 }
 
 // ## Bases
 

@@ -20,12 +20,12 @@ test "version 1's bytes load, save back the same, and merge to the same symbols"
   layer = base.load_layer(from_hex(saved_layer))
   expect codec.hex(base.save()) == saved_base and codec.hex(layer.save()) == saved_layer
 
-  width = symbol("00000003f5aa138baf833973")
-  scratch = symbol("00000004f75217c32e76ac47")
-  expect base.text(symbol("000000013f4a63e49080e151")) == "if"
+  width = symbol("00000003f5aa138b75255458")
+  scratch = symbol("00000004f75217c356ab4aa3")
+  expect base.text(symbol("000000013f4a63e40eb798e8")) == "if"
   expect layer.text(width) == "width" and layer.text(scratch) == "tmp1"
 
   translation = base.merge([layer]).translations[0]
-  expect translation.translate(width) == symbol("00000003c5dd9910cc0826dc")
+  expect translation.translate(width) == symbol("00000003c5dd991016ae4bf7")
   expect translation.translate(scratch) is none
 }

@@ -15,8 +15,8 @@ test "a symbol of the wrong length is refused" {
 }
 
 test "a saved symbol that has a bit flipped is rejected where it's used" {
-  base = base_of("let")
-  layers = [layer_of(base, "width")]
+  base = base_of("let if")
+  layers = [layer_of(base, "width height")]
   var saved = (try layers[0].find(each("let", "width"))).save()
   saved[each(0..12)] ^= u8(1) << each(0..8)
   symbol = Symbol.load(saved)
