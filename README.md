@@ -1,7 +1,7 @@
 # interner
 A Stet package that stores each distinct word once, and gives you a small symbol to pass around in its place. A word is any sequence of bytes. Separate jobs add words to private layers on a shared, frozen base, with no locks. Merging the layers gives the same numbering whichever job finished first.
 
-Add it with `stet add PATH_TO_THIS_FOLDER local/interner`, and put `may use Random` below its entry in package.stet, since `Table.new` and `new_layer` need that.
+Add it with `stet add PATH_TO_THIS_FOLDER local/interner`, and put `may use Random` below its entry in package.stet, since `Table.new`, `new_layer`, `Base.load` and `load_layer` need that.
 
 ```stet
 import local/interner { Table }
@@ -50,12 +50,54 @@ Tables, bases and layers are all read in the same way.
 | `size()` | The number of words. Their numbers run from 0, with no gaps. |
 | `symbol_at(number)` | The symbol that has this number, if there is one. |
 
-A symbol takes 12 bytes: its `number`, and a stamp that says where it came from. For bulk data you can store just the 4-byte number, and use `symbol_at` and `translation.translate_number`, which fails with `UnknownNumber` if it's out of range. Nothing can then tell that a number in range is from the wrong layer. Stamps differ between runs, and numbers don't.
+A symbol takes 12 bytes: its `number`, and a stamp that says where it came from. For bulk data you can store just the 4-byte number, and use `symbol_at` and `translation.translate_number`, which fails with `UnknownNumber` if it's out of range. Nothing can then tell that a number in range is from the wrong layer. A new table's or layer's stamp differs between runs, and its numbers don't.
 
 There's room for 2^31 words of any size, and after that adding one fails with `Full`.
 
+## Saving and loading
+A base, a layer or a symbol can be turned into bytes, and loaded in any process on any machine. Saving leaves the original usable, and storing the bytes is up to you.
+
+**Keep a saved base from whoever writes your input.** It holds the secret hash key, with which they could choose words that collide. Saved layers and symbols don't hold it.
+
+```stet
+import local/interner { Base, Symbol, Table }
+
+fn main() {
+  var names = Table.new()
+  _ = names.intern("let")
+  saved_base = names.freeze().save()
+
+  // A job, which could be another process.
+  var job = Base.load(saved_base).new_layer()
+  saved_symbol = job.intern("width").save()
+  saved_layer = job.save()
+
+  // The merge, which could be a third.
+  base = Base.load(saved_base)
+  merged = base.merge([base.load_layer(saved_layer)])
+  if merged.translations[0].translate(Symbol.load(saved_symbol)) is some(kept) {
+    Console.print("{kept} {merged.base.text(kept)}")  // #1 width
+  }
+}
+```
+
+| Save | Load | What you get |
+|-|-|-|
+| `base.save()` | `Base.load(bytes)` | The same base, which takes the same symbols and layers, and saves to the same bytes. |
+| `layer.save()` | `base.load_layer(bytes)` | A layer with the symbols and temporary words that it had when it was saved. The original and each load reject each other's later symbols, so save a layer after its last word. |
+| `symbol.save()` | `Symbol.load(bytes)` | An equal symbol, from 12 bytes. It's checked where it's used, like any other. |
+
+| Loading fails with | If |
+|-|-|
+| `WrongKind` | The bytes don't start as that kind of thing does, or a symbol's aren't 12 long. |
+| `UnknownVersion` | They're in a version of the format that this package can't read. |
+| `Damaged` | A base or a layer was cut short, lengthened or changed. The checksum is a CRC-64, which doesn't stop a forger. |
+| `WrongBase` | The layer is another base's, even an earlier one's. |
+
+For words under 64 KB, the bytes take at most 6 for each word besides its own, 24 for each merge behind a base or each load behind a layer, and 128 more. A layer holds none of its base's words.
+
 ## Speed and memory
-Words sit end to end in 64 KB chunks, and each costs 19 to 30 bytes besides its own. Ten million short words peaked at 321 MB, where a `Map<Text, u32>` took 667 MB. In bench/main.stet, interning a word takes about 120 ns, against 50 to 90 for a Map, and merging four million new words takes 1.1 s on four cores. Each merge that adds a word copies the base's index (12 ms for five million words) and at most 64 KB of its words, so merge many layers at a time.
+Words sit end to end in 64 KB chunks, and each costs 19 to 30 bytes besides its own. Ten million short words peaked at 321 MB, where a `Map<Text, u32>` took 667 MB. In bench/main.stet, interning a word takes about 120 ns, against 50 to 90 for a Map, and merging four million new words takes 1.1 s on four cores. Each merge that adds a word copies the base's index (12 ms for five million words) and at most 64 KB of its words, so merge many layers at a time. A base of ten million short words saves in 0.2 s, and loads in 0.7 s.
 
 ## What's proved
 - A symbol gives back the word that was interned, as bytes or as text, whatever is interned later. Interning gives a new word the next number, adds no other word, and fails only for a new word when there's no room.
@@ -63,23 +105,29 @@ Words sit end to end in 64 KB chunks, and each costs 19 to 30 bytes besides its 
 - Base symbols stay valid through a merge, with the same numbers and words.
 - The order of the layers makes no difference to whether a merge succeeds, or to the base that it gives.
 - A merge of a base's own layers adds the words that they kept, and no others, numbered in the order of their bytes. It fails only if those don't fit.
-- A merge refuses a layer whose base has another stamp or another size than its own.
+- A merge refuses a layer whose base has another stamp or another size than its own. Assuming that no stamps match by chance or forgery, it refuses any layer whose base doesn't have exactly its symbols and words.
 - After a merge of a base's own layers, a translated symbol means the same word. It's none exactly when the word was temporary in that layer, whatever the other layers kept. A bare number translates as its symbol does, and fails exactly when it's out of range.
-- A table, a base or a layer rejects any symbol whose stamp is neither its own nor in its list of ancestors. Two layers of a base, or two merges of it, share only the base's symbols if their stamps differ. A translation accepts only its layer's symbols.
-- A table's or a layer's stamp is 64 bits freshly drawn from `Random`, and freezing a table keeps it. A merged base's is the 64-bit result of hashing the old base's stamp with every new word in turn.
-- Each table draws its 16-byte hash key from `Random`, and its bases and layers keep that key.
-- Interning and merging always end, and the package doesn't panic, short of running out of memory.
+- A table, a base or a layer rejects any symbol whose stamp is neither its own nor in its list of ancestors. Two layers of a base, or two merges of it, share only the base's symbols if they have no stamp of their own in common. A translation accepts only its layer's symbols.
+- The stamp of a table, or of a new or loaded layer, is 64 bits freshly drawn from `Random`, and freezing a table keeps it. A merged base's is the 64-bit result of hashing the old base's stamp with every new word in turn.
+- Each table draws its 16-byte hash key from `Random`, and its bases and layers keep that key. A loaded base keeps it for its merges' stamps, and draws a new one for its index.
+- A saved symbol loads back equal. A saved base always loads, and so does a saved layer on its base or a loaded copy of that. Each then accepts and rejects the same symbols as before, with the same words, and a layer has the same temporary words. A base with another stamp or size refuses the layer.
+- A loaded copy's layers count as the base's own. Merges that add the same words to a base and to its copy give the same base, and the same base always saves to the same bytes.
+- Assuming that each load draws a different stamp, a layer and its loads share just the symbols from before the save, and no symbol is read as two different words, however often they're saved and loaded.
+- Whatever the bytes, loading fails, or gives a base or a layer in which two symbols are equal exactly when their words are. It fails if the tag, the version or the checksum is wrong.
+- Interning, merging, and writing or reading saved bytes always end, and the package doesn't panic, short of running out of memory.
 
 ## Where the proofs stop
-They show how stamps are made, and what follows if they differ, but unrelated stamps differ only by chance. Two given tables or layers match about once in 2^64. For two branches of a base, it's at most about once in 2^64 for each word that they've added since they parted. If stamps did match, a foreign symbol could be read as another word, or a foreign layer merged.
+They show how stamps are made, and what follows if they differ, but unrelated stamps differ only by chance. Two given tables or layers match about once in 2^64. For two branches of a base, it's at most about once in 2^64 for each word that they've added since they parted. If stamps did match, a foreign symbol could be read as another word, or a foreign layer merged. Whoever forges saved bytes can make them match. The two assumptions above are written out as `no_stamps_clash` in stamp_laws.stet and `is_history` in saving_laws.stet.
 
 Those odds, and the defense against words that are chosen to collide, rely on SipHash-1-3 and on `Random` being unpredictable. A provider of `Random` that repeats its bytes defeats both with no warning, so don't give two jobs providers with the same seed. The proofs also take it that Stet's standard library keeps its claims, and that parallel work has a plain loop's result.
 
 ## What's only tested
 - Separate tables, layers and branches do get different stamps, and so reject each other's symbols and layers. That includes generated trees of merges.
 - A word's hash depends on the whole key and the whole word, and uses all of its 32 bits.
-- A program that copies a table or a layer, or alters a symbol, doesn't compile.
-- A job costs about the same however many words or merges its base has.
+- A program that copies a table or a layer, or assigns to a symbol's fields, doesn't compile.
+- A job costs about the same however many words or merges its base has, and so does saving and loading its layer. Saving and loading a base's history takes time in proportion to its length.
+- Saved bytes keep to the sizes above, load in other processes, and haven't changed since version 1.
+- A base or a layer that's cut short, lengthened or has a bit flipped is refused, and a symbol with a flipped bit is rejected where it's used.
 - Words sit end to end in chunks, the limit is 2^31 words, and symbols take 12 bytes and sort by their numbers.
 
-The tests also compare generated jobs with plain lists, and run eight jobs on real threads. Nothing checks the other figures for speed and memory, which were measured by hand.
+The tests also compare generated jobs with plain lists, and run eight jobs on real threads. Nothing checks the other figures for speed and memory, which were measured by hand, as was the memory that forged bytes can make a load use.
