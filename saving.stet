@@ -39,6 +39,9 @@ pub const saved_symbol_size = 12
 
 // Returns the number and then the masked stamp, both big-endian.
 pub fn Symbol.save(self) -> [u8; saved_symbol_size] {
+  claim result.load_be32(0) == @number, result.load_be32(4) == @stamp.high
+  claim result.load_be32(8) == (@stamp.low ^ mask_for(@number))
+
   var saved = [u8(0); saved_symbol_size]
   saved.store_be32(0, @number)
   saved.store_be32(4, @stamp.high)
@@ -58,8 +61,7 @@ pub fn Symbol.load(saved: [u8]) -> Symbol fails WrongKind {
 }
 
 // There's no room for a checksum. With this mask on the stamp, damage to the number spoils the
-// stamp too, so the symbol is rejected and isn't read as another word. No two numbers have the same
-// mask.
+// stamp too, so the symbol is rejected and isn't read as another word. Each number's mask differs.
 fn mask_for(number: u32) -> u32 { number *% 0x9e37_79b9 }
 
 // ## Bases

@@ -2,7 +2,13 @@
 
 part of interner
 
-pub proof fn symbol_loads_back(symbol: Symbol) { claim Symbol.load(symbol.save()) == symbol }
+pub proof fn symbol_loads_back(symbol: Symbol) {
+  claim Symbol.load(symbol.save()) == symbol
+
+  masking_twice_undoes_it(symbol.stamp.low, mask_for(symbol.number))
+}
+
+proof fn masking_twice_undoes_it(bits: u32, mask: u32) { claim ((bits ^ mask) ^ mask) == bits }
 
 // `Base.load` returns the same base in this sense, so it changes no answer.
 pub proof fn same_base_reads_the_same(ours: Base, theirs: Base, symbol: Symbol) {
