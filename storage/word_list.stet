@@ -74,6 +74,26 @@ pub fn WordList.push(edit self, word: [u8]) {
   @contents = proof_only(@contents + [word])
 }
 
+// Drops every word from this index on.
+pub fn WordList.truncate(edit self, size: Int) {
+  require 0 <= size <= @size()
+
+  claim @contents == (old @contents)[..size]
+
+  first_dropped = @places.get(size) else return
+  @full_chunks.truncate(first_dropped.chunk + 1)
+  if first_dropped.chunk < @full_chunks.size {
+    chunk = @full_chunks.remove(first_dropped.chunk)
+
+    // If none of its bytes stay, it isn't reopened, since it could be a long word's.
+    @open_chunk = if first_dropped.start == 0 { [] } else { chunk.into_owned() }
+  }
+
+  @open_chunk.truncate(first_dropped.start)
+  @places.truncate(size)
+  @contents = proof_only(@contents[..size])
+}
+
 fn WordList.chunk(self, index: u32) -> [u8] {
   require index <= @full_chunks.size
 

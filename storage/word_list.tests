@@ -36,5 +36,33 @@ test "a long word is in a chunk that copies share, even if it's the last" {
   expect list.full_chunks.last()?.value == long_word
 }
 
+test "truncating at the edges of a chunk leaves just the earlier words, and not in a copy" {
+  words: List<List<u8>> = [
+    List.filled(each(edge_sizes), u8('a')),
+    List.filled(each(edge_sizes), u8('b')),
+    List.filled(each(edge_sizes), u8('c')),
+  ]
+
+  original = list_of(words)
+  for size in 0..=words.size {
+    var list = copy original
+    list.truncate(size)
+    expect list.all_words() == words[..size]
+    stored = list.full_chunks.sum(chunk => chunk.size) + list.open_chunk.size
+    expect stored == words[..size].sum(word => word.size)
+    list.push("d")
+    expect list.all_words() == words[..size] + [copy "d".bytes]
+  }
+
+  expect original.all_words() == words
+}
+
+test "the next word fills the gap that truncating left in a full chunk" {
+  var list = list_of(List.filled_by(chunk_size / 2, n => n.zero_pad(8).into_bytes()))
+  list.truncate(1)
+  list.push("next")
+  expect list.full_chunks.is_empty() and list.open_chunk == "00000000next".bytes
+}
+
 // The claims about running out of room use this constant, so they'd still hold if it were lowered.
 test "there's room for as many words as README.md says" { expect max_words == 2_147_483_648 }
