@@ -137,6 +137,20 @@ pub fn WordSet.add_all(edit self, words: [[u8]]) fails Full {
   }
 }
 
+// Drops every word from this index on, and visits no other. The hash table keeps its size.
+pub fn WordSet.truncate(edit self, size: Int) {
+  require 0 <= size <= @size()
+
+  claim @key == old @key
+  claim @contents() == (old self).contents()[..size]
+
+  for index in reverse size..@words.size() {
+    remove(edit @slots, Slot { hash: hash_of(@key, @words.word(index)), index: u32(index) })
+  }
+
+  @words.truncate(size)
+}
+
 fn doubled(slots: [Slot]) -> List<Slot> {
   proved require slots.size.is_power_of_two()
 
@@ -175,6 +189,30 @@ fn insert(edit slots: [Slot], slot: Slot) {
   }
 
   slots[at] = slot
+}
+
+// Just emptying the slot would hide any later one whose search passes it. So it's first swapped
+// with each of those in turn. That leaves no marker behind to slow later searches.
+fn remove(edit slots: [Slot], slot: Slot) {
+  proved require slots.size.is_power_of_two() and has_no_gaps(slots), not slot.is_vacant()
+  proved require used(slots) < slots.size, slots.has(slot)
+
+  var hole = home(slot.hash, slots.size)
+  while slots[hole] != slot { hole = next(hole, slots.size) }
+
+  var at = next(hole, slots.size)
+  while not slots[at].is_vacant() {
+    start = home(slots[at].hash, slots.size)
+    passes_hole = if start <= at { start <= hole < at } else { start <= hole or hole < at }
+    if passes_hole {
+      slots.swap(hole, at)
+      hole = at
+    }
+
+    at = next(at, slots.size)
+  }
+
+  slots[hole] = vacant
 }
 
 // Where the search for a hash starts, in a table of this size.

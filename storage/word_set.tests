@@ -39,6 +39,31 @@ test "two words with the same hash are told apart" {
   expect set.find(first, hash) == 0 and set.find(second, hash) == 1
 }
 
+test "truncating tells two words with the same hash apart" {
+  var set = WordSet.new(key)
+  (first, second) = words_with_one_hash(set)
+  hash = set.hash(first)
+  expect set.add(first, hash) == 0 and set.add(second, hash) == 1
+  set.truncate(1)
+  expect set.find(first, hash) == 0 and set.find(second, hash) is none
+}
+
+// Growing can put a later word in an earlier one's way, mostly where a run wraps around the end.
+test "truncating a word at a time leaves the rest findable, and frees each slot" {
+  words = List.filled_by(each(6, 7, 13, 48), n => "word {n}")
+  for seed in 0..256 {
+    var set = WordSet.new([u8(seed); 16])
+    for word in words { _ = set.add(word, set.hash(word)) }
+    for size in reverse 0..=words.size {
+      set.truncate(size)
+      expect set.size() == size and set.slots.count(slot => not slot.is_vacant()) == size
+      for index, word in words {
+        expect set.find(word, set.hash(word)) == if index < size { some(index) } else { none }
+      }
+    }
+  }
+}
+
 test "a full set refuses a new word, and still accepts one that it has" {
   var set = WordSet.new(key)
   expect set.add("a", set.hash("a"), limit: 1) == 0
