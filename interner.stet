@@ -1,9 +1,10 @@
 // Swaps words for small numbers, and stores each distinct word once. A word is any sequence of
 // bytes, and text can be passed as one.
 //
-// Fill a Table, and freeze it into a Base. Give each job a Layer of that base. When they've all
-// finished, merge the layers to get a new Base, and a Translation for each job's symbols. A base, a
-// layer or a symbol can be saved as bytes, and loaded in any process.
+// Fill a Table, and freeze it into a Base. Give each job a Layer of that base, which it can cut
+// back to undo its latest words. When they've all finished, merge the layers to get a new Base, and
+// a Translation for each job's symbols. A base, a layer or a symbol can be saved as bytes, and
+// loaded in any process.
 
 pub module
 

@@ -6,7 +6,7 @@ part of interner
 // since the two copies could then give the same symbol to different words.
 pub unique type Layer {
   base: Base,
-  // A loaded layer's numbers from before the save keep their stamps. Only later ones get `stamp`.
+  // The numbers from before a load or a cut keep their stamps. Only later ones get `stamp`.
   inherited: List<Generation>,
   stamp: Stamp,
   own_words: WordSet,
@@ -20,9 +20,9 @@ pub unique type Layer {
     generation.end <= @base.size() + @own_words.size()
       and every i in 0..j { @inherited[i].end <= generation.end }
   }
-  claim every method { identical(@base, old @base) and @stamp == old @stamp }
-  claim every method { @inherited == old @inherited }
-  claim every method { @continues(old self) }
+  claim every method { identical(@base, old @base) }
+  claim every method except [cut_back] { @stamp == old @stamp and @inherited == old @inherited }
+  claim every method except [cut_back] { @continues(old self) }
 
 // Starts a layer, in constant time. Neither the base nor any other layer sees what it adds.
 pub fn Base.new_layer(self) -> Layer uses Random {
@@ -74,6 +74,34 @@ fn Layer.own_symbol(self, number: Int) -> Symbol {
   require 0 <= number < max_words
 
   stamp_of(number, @inherited, @stamp).symbol(number)
+}
+
+// A layer can't be cut back to this size, which is below its base's or above its own.
+pub data SizeOutOfRange { size: Int }
+
+pub SizeOutOfRange is Shown {
+  fn text(self) -> LogLine { "the layer can't be cut back to size {@size}" }
+}
+
+// Drops every word whose number is `size` or higher, in time that goes with those words. New words
+// take their numbers, and their old symbols are rejected from now on.
+pub fn Layer.cut_back(edit self, size: Int) fails SizeOutOfRange {
+  if not @base.size() <= size <= @size() { fail SizeOutOfRange { size } }
+  if size == @size() { return }
+
+  // The generation that gave out the last remaining number now ends there.
+  var last_stamp = @stamp
+  while @inherited.last() is some(generation) and generation.end >= size {
+    last_stamp = generation.stamp
+    @inherited.pop()
+  }
+
+  if size > @base.size() { @inherited.push(Generation { stamp: last_stamp, end: size }) }
+
+  // With the old stamp, a dropped word's symbol would be read as the word that takes its number.
+  @stamp = @stamp.after_cut()
+  @own_words.truncate(size - @base.size())
+  @is_kept.truncate(size - @base.size())
 }
 
 // Returns the number of distinct words, including the base's.

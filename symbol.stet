@@ -13,7 +13,7 @@ pub Symbol is Shown {
   fn text(self) -> Text { "#{@number}" }
 }
 
-// The symbol came from an unrelated table, layer or merge.
+// The symbol came from an unrelated table, layer or merge, or its word was dropped by a cut.
 pub data ForeignSymbol { symbol: Symbol }
 
 pub ForeignSymbol is Shown {
@@ -48,6 +48,13 @@ fn Stamp.random() -> Stamp {
 
   Stamp.from_bits(Random.bytes(8).load_le64(0))
 }
+
+// This is odd, so a layer's stamps don't repeat until it has been cut 2^64 times. With a small step
+// such as 1, one flipped bit could turn a dropped word's symbol into its replacement's.
+const stamp_step: u64 = 0x9e37_79b9_7f4a_7c15
+
+// A layer's stamp after a cut. It isn't random, since a parallel job can't use Random.
+fn Stamp.after_cut(self) -> Stamp { Stamp.from_bits(@bits() +% stamp_step) }
 
 fn Stamp.symbol(self, number: Int) -> Symbol {
   require 0 <= number < max_words
