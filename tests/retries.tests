@@ -1,10 +1,12 @@
-// Saves, loads and adds to layers in any order, beside a plain version that's written from the
-// ticket. There a layer is a list of entries, and saving or loading it just copies the list.
-import interner { Base, ForeignSymbol, Layer, Symbol, Translation }
+// Saves, loads, cuts and adds to layers in any order, beside a plain version that's written from
+// the tickets. There a layer is a list of entries. Saving or loading it just copies the list, and a
+// cut shortens it.
+import interner { Base, ForeignSymbol, Layer, SizeOutOfRange, Symbol, Translation }
 import ./helpers { base_of, merged_with, reloaded }
 
 type Word = a | b | c | d | e
-type Action = keep(Word) | scratch(Word) | save | load
+type CutSize = Int where 0 <= it <= 6
+type Action = keep(Word) | scratch(Word) | save | load | cut(CutSize)
 data Step { pick: u8, action: Action }
 type Steps = List<Step> where it.size <= 40
 
@@ -19,6 +21,11 @@ fn expect_entries(
   merged: Base,
 ) {
   expect layer.size() == 1 + entries.size
+  for word in Word.all {
+    index = entries.find_where(entry => entry.word == word.name)
+    expect layer.find(word.name).map(symbol => Int(symbol.number) - 1) == index
+  }
+
   for step, symbol in symbols {
     if entries.first_where(entry => entry.step == step) is some(entry) {
       expect layer.text(symbol) == entry.word and layer.find(entry.word) == symbol
@@ -31,7 +38,7 @@ fn expect_entries(
   }
 }
 
-test "a tree of saved and loaded layers agrees with copied lists" (steps: Steps) {
+test "a tree of saved, loaded and cut layers agrees with copied lists" (steps: Steps) {
   base = base_of("if")
   var layers: List<Layer> = [base.new_layer()], models: List<List<Entry>> = [[]]
   var saves: List<(List<u8>, List<Entry>)> = [(layers[0].save(), [])]
@@ -56,6 +63,14 @@ test "a tree of saved and loaded layers agrees with copied lists" (steps: Steps)
         (saved, model) = saves[saves.size - 1 - step.pick % saves.size]
         layers.push(reloaded(base).load_layer(saved))
         models.push(model)
+      }
+      :cut(size) => {
+        if 1 <= size <= 1 + models[job].size {
+          layers[job].cut_back(size)
+          models[job].truncate(size - 1)
+        } else {
+          expect layers[job].cut_back(size) fails SizeOutOfRange { .. }
+        }
       }
     }
   }
