@@ -4,6 +4,10 @@
 // A longer word gets a full chunk to itself.
 const chunk_size = 64 * 1024
 
+// Truncating doesn't reopen a chunk that keeps more bytes than this. Closing one copies it, and a
+// caller who kept adding and dropping a few words at its end would pay for that each time.
+const nearly_full = chunk_size - chunk_size / 8
+
 // Numbers have 32 bits, and so do the positions in a hash table with two slots for each word.
 pub const max_words = 1 << 31
 
@@ -80,16 +84,22 @@ pub fn WordList.truncate(edit self, size: Int) {
 
   claim @contents == (old @contents)[..size]
 
-  first_dropped = @places.get(size) else return
-  @full_chunks.truncate(first_dropped.chunk + 1)
-  if first_dropped.chunk < @full_chunks.size {
-    chunk = @full_chunks.remove(first_dropped.chunk)
+  Place { chunk, start } = @places.get(size) else return
+  if chunk == @full_chunks.size {
+    @open_chunk.truncate(start)
+  } else if start > nearly_full {
+    @full_chunks.truncate(chunk + 1)
+    @full_chunks[chunk].edit_value(bytes => bytes.truncate(start))
+    @open_chunk.clear()
+  } else {
+    @full_chunks.truncate(chunk + 1)
+    reopened = @full_chunks.remove(chunk)
 
-    // If none of its bytes stay, it isn't reopened, since it could be a long word's.
-    @open_chunk = if first_dropped.start == 0 { [] } else { chunk.into_owned() }
+    // If none of its bytes stay, its memory isn't reused, since it could be a long word's.
+    @open_chunk = if start == 0 { [] } else { reopened.into_owned() }
+    @open_chunk.truncate(start)
   }
 
-  @open_chunk.truncate(first_dropped.start)
   @places.truncate(size)
   @contents = proof_only(@contents[..size])
 }

@@ -64,5 +64,13 @@ test "the next word fills the gap that truncating left in a full chunk" {
   expect list.full_chunks.is_empty() and list.open_chunk == "00000000next".bytes
 }
 
+test "a chunk that's still nearly full after truncating stays closed" {
+  var list = list_of(List.filled_by(chunk_size / 2, n => n.zero_pad(8).into_bytes()))
+  list.truncate(chunk_size / 8 - 1)
+  list.push("next")
+  expect list.full_chunks.map(chunk => chunk.size) == [chunk_size - 8]
+  expect list.open_chunk == "next".bytes
+}
+
 // The claims about running out of room use this constant, so they'd still hold if it were lowered.
 test "there's room for as many words as README.md says" { expect max_words == 2_147_483_648 }

@@ -1,6 +1,6 @@
 // A job mustn't cost more because its base is large or has a long history. Time is simulated in
 // other tests, so this is a script. It compares timings, which keeps the machine's speed out of it.
-import interner { Base, Table }
+import interner { Base, Layer, Table }
 
 const job_count = 20_000
 
@@ -84,9 +84,43 @@ fn expect_linear_loading(small: Base, large: Base) {
   compare("loading a long history", best_time(() => { _ = Base.load(large.save()) }), usual)
 }
 
+// Its words have 8 bytes each, so 8,192 of them fill a chunk.
+fn layer_of_size(word_count: Int, cuts_after_each: Bool = false) -> Layer {
+  var layer = Table.new().freeze().new_layer()
+  for n in 0..word_count {
+    _ = layer.intern(n.zero_pad(8))
+    if cuts_after_each { drop_record(edit layer) }
+  }
+
+  layer
+}
+
+fn drop_record(edit layer: Layer) {
+  size = layer.size()
+  for word in ["first", "second", "third"] { _ = layer.intern(word) }
+  layer.cut_back(size)
+}
+
+fn time_to_drop_records(take layer: Layer) -> Duration {
+  best_time(() => {
+    for _ in 0..job_count { drop_record(edit layer) }
+  })
+}
+
+fn expect_usual_cost_of_cuts() {
+  usual = time_to_drop_records(layer_of_size(1))
+  compare("cuts after many words", time_to_drop_records(layer_of_size(200_000)), usual)
+  much_cut = layer_of_size(200_000, cuts_after_each: true)
+  compare("cuts after many cuts", time_to_drop_records(much_cut), usual)
+  for size in 8190..=8192 {
+    compare("cuts at the end of a chunk", time_to_drop_records(layer_of_size(size)), usual)
+  }
+}
+
 fn main() {
   expect_usual_cost("many words", base_of_size(200_000))
   much_merged = base_after_merges(20_000)
   expect_usual_cost("many merges", much_merged)
   expect_linear_loading(base_after_merges(200), much_merged)
+  expect_usual_cost_of_cuts()
 }
