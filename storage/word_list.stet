@@ -25,6 +25,9 @@ pub type WordList {
   claim @open_chunk.is_empty() or @full_chunks.size < @places.size
   claim @open_chunk.size <= chunk_size  // These are the only words that a copy doesn't share.
   claim every place in @places { place.chunk <= @full_chunks.size }
+  claim every index, place in @places {
+    place.start <= chunk_size and place.chunk <= index and (place.start == 0 or place.chunk < index)
+  }
   claim every j, later in @places {
     every i in 0..j { @places[i].chunk <= later.chunk }
   }

@@ -145,7 +145,16 @@ pub fn WordSet.truncate(edit self, size: Int) {
   claim @contents() == (old self).contents()[..size]
 
   for index in reverse size..@words.size() {
+    invariant @slots.size == (old @slots).size, has_no_gaps(@slots), used(@slots) == index
+    invariant every slot in @slots { slot.is_vacant() or slot.index < index }
+    invariant every i in 0..index {
+      any slot in @slots {
+        slot.index == i and slot.hash == hash_of(@key, @words.contents[i])
+      }
+    }
+
     remove(edit @slots, Slot { hash: hash_of(@key, @words.word(index)), index: u32(index) })
+    proof no_slot_is_left_over(@slots, index)
   }
 
   @words.truncate(size)
@@ -197,11 +206,30 @@ fn remove(edit slots: [Slot], slot: Slot) {
   proved require slots.size.is_power_of_two() and has_no_gaps(slots), not slot.is_vacant()
   proved require used(slots) < slots.size, slots.has(slot)
 
-  var hole = home(slot.hash, slots.size)
-  while slots[hole] != slot { hole = next(hole, slots.size) }
+  claim terminates
+  claim has_no_gaps(slots), used(slots) == used(old slots) - 1
+  claim every other in old slots { other == slot or slots.has(other) }
 
+  spec found = slots.find(slot) else 0
+  var hole = home(slot.hash, slots.size)
+  while slots[hole] != slot {
+    decreases distance(hole, found, slots.size)
+
+    hole = next(hole, slots.size)
+  }
+
+  spec gap = first_vacant(slots)
   var at = next(hole, slots.size)
   while not slots[at].is_vacant() {
+    decreases distance(at, gap, slots.size)
+    invariant slots[hole] == slot, slots[gap].is_vacant(), at != hole
+    invariant not is_between(hole, gap, at), is_filled(slots, hole, at)
+    invariant has_no_gaps(slots), used(slots) == used(old slots)
+    invariant every other in old slots { slots.has(other) }
+    invariant every passed, other in slots {
+      if is_between(hole, passed, at) { not is_between(other.hash % slots.size, hole, passed) }
+    }
+
     start = home(slots[at].hash, slots.size)
     passes_hole = if start <= at { start <= hole < at } else { start <= hole or hole < at }
     if passes_hole {
@@ -250,6 +278,30 @@ spec fn is_between(start: Int, at: Int, end: Int) -> Bool {
 }
 
 spec fn used(slots: [Slot]) -> Int { slots.count(slot => not slot.is_vacant()) }
+
+// If each of `size` words has a slot, and only that many are in use, then none is for another word.
+proof fn no_slot_is_left_over(slots: [Slot], size: Size) {
+  require used(slots) == size, size <= max_words
+  require every index in 0..size {
+    any slot in slots { slot.index == index }
+  }
+
+  claim every slot in slots { slot.is_vacant() or slot.index < size }
+
+  each_word_takes_a_slot(slots, size)
+}
+
+proof fn each_word_takes_a_slot(slots: [Slot], size: Size) {
+  require every index in 0..size {
+    any slot in slots { slot.index == index }
+  }
+
+  decreases size
+
+  claim slots.count(slot => slot.index < size) >= size
+
+  if size > 0 { each_word_takes_a_slot(slots, size - 1) }
+}
 
 spec fn first_vacant(slots: [Slot]) -> Int {
   claim if used(slots) < slots.size { 0 <= result < slots.size and slots[result].is_vacant() }
