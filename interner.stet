@@ -8,7 +8,7 @@
 
 pub module
 
-part symbol, lineage, table, base, layer, merge, saving, laws, stamp_laws, saving_laws
+part symbol, lineage, table, base, layer, merge, saving, laws, stamp_laws, saving_laws, cut_laws
 
 must not panic
 

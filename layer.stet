@@ -20,7 +20,7 @@ pub unique type Layer {
     generation.end <= @base.size() + @own_words.size()
       and every i in 0..j { @inherited[i].end <= generation.end }
   }
-  claim every method { identical(@base, old @base) }
+  claim every method { identical(@base, old @base) and @follows(old self) }
   claim every method except [cut_back] { @stamp == old @stamp and @inherited == old @inherited }
   claim every method except [cut_back] { @continues(old self) }
 
@@ -86,12 +86,27 @@ pub SizeOutOfRange is Shown {
 // Drops every word whose number is `size` or higher, in time that goes with those words. New words
 // take their numbers, and their old symbols are rejected from now on.
 pub fn Layer.cut_back(edit self, size: Int) fails SizeOutOfRange {
+  claim fails == not @base.size() <= size <= (old self).size()
+  claim if fails or size == (old self).size() {
+    identical(self, old self)
+  } else {
+    @stamp == (old @stamp).after_cut()
+  }
+
+  claim if succeeds { @is_cut_from(old self, size) }
+  claim terminates
+
   if not @base.size() <= size <= @size() { fail SizeOutOfRange { size } }
   if size == @size() { return }
 
   // The generation that gave out the last remaining number now ends there.
   var last_stamp = @stamp
   while @inherited.last() is some(generation) and generation.end >= size {
+    decreases @inherited.size
+    invariant @inherited.is_prefix_of(old @inherited)
+    invariant every gone in (old @inherited)[@inherited.size..] { gone.end >= size }
+    invariant last_stamp == ((old @inherited).get(@inherited.size)?.stamp else @stamp)
+
     last_stamp = generation.stamp
     @inherited.pop()
   }
@@ -169,5 +184,31 @@ pub spec fn Layer.continues(self, earlier: Layer) -> Bool {
     } else {
       not @has(symbol) or symbol.stamp == @stamp
     }
+  }
+}
+
+// Like `continues`, except that some of the earlier layer's symbols may have been dropped.
+pub spec fn Layer.follows(self, earlier: Layer) -> Bool {
+  every symbol: Symbol {
+    if @has(symbol) {
+      if earlier.has(symbol) {
+        @word(symbol) == earlier.word(symbol)
+      } else {
+        symbol.stamp == @stamp
+      }
+    }
+  }
+}
+
+// This layer has just the earlier one's first `size` words, with the same symbols. It keeps a word
+// only if that's one of those, and was kept there.
+pub spec fn Layer.is_cut_from(self, earlier: Layer, size: Int) -> Bool {
+  has_first_words = @size() == size and @contents().is_prefix_of(earlier.contents())
+  has_their_symbols = every symbol: Symbol {
+    @has(symbol) == (earlier.has(symbol) and symbol.number < size)
+  }
+
+  has_first_words and has_their_symbols and every word: List<u8> {
+    @keeps(word) == (earlier.keeps(word) and @contents().has(word))
   }
 }

@@ -29,7 +29,7 @@ pub proof fn copied_layer_reads_the_same(ours: Layer, theirs: Layer, symbol: Sym
   require ours.is_copy_of(theirs)
 
   claim ours.has(symbol) == theirs.has(symbol), ours.keeps(word) == theirs.keeps(word)
-  claim ours.continues(theirs)
+  claim ours.continues(theirs), ours.follows(theirs)
   claim if ours.has(symbol) { ours.word(symbol) == theirs.word(symbol) }
 }
 
@@ -73,7 +73,7 @@ pub proof fn retries_share_only_the_saved(
   claim (ours.has(symbol) and theirs.has(symbol)) == saved.has(symbol)
 }
 
-// However often a layer is saved and loaded, no symbol is read as two different words.
+// However often a layer is saved, loaded and cut, no symbol is read as two different words.
 pub proof fn no_symbol_has_two_words(states: [Layer], a: Size, b: Size, symbol: Symbol) {
   require is_history(states), a < states.size, b < states.size
   require states[a].has(symbol), states[b].has(symbol)
@@ -89,29 +89,38 @@ proof fn traces_back(states: [Layer], at: Size, symbol: Symbol) {
   require is_history(states), at < states.size
   decreases at
 
-  claim if states[0].has(symbol) {
-    states[at].has(symbol) and states[at].word(symbol) == states[0].word(symbol)
-  } else if states[at].has(symbol) {
-    any origin in states {
-      origin.stamp == symbol.stamp
-        and origin.has(symbol)
-        and origin.word(symbol) == states[at].word(symbol)
+  claim if states[at].has(symbol) {
+    if states[0].has(symbol) {
+      states[at].word(symbol) == states[0].word(symbol)
+    } else {
+      any origin in states {
+        origin.stamp == symbol.stamp
+          and origin.has(symbol)
+          and origin.word(symbol) == states[at].word(symbol)
+      }
     }
   }
 
-  if states[..at].find_where(parent => states[at].continues(parent)) is some(parent) {
+  if states[..at].find_where(parent => states[at].follows(parent)) is some(parent) {
     traces_back(states, parent, symbol)
   }
 }
 
-// These are the states that a layer and its loaded copies have been in, oldest first. Interning and
-// loading are both proved to continue an earlier state. What's assumed is that each load draws a
-// stamp of its own, so that two states with one stamp are the same layer at different times.
+// These are the states that a layer and its loaded copies have been in, oldest first. Interning,
+// loading and cutting are all proved to follow an earlier state. What's assumed is that each load,
+// and each cut that drops a word, gets a stamp of its own. So two states with one stamp are the
+// same layer with no such cut between them, and no state lacks a first symbol that has its stamp.
 pub spec fn is_history(states: [Layer]) -> Bool {
   every j in 1..states.size {
-    (any i in 0..j { states[j].continues(states[i]) }) and every i in 0..j {
-      if states[i].stamp == states[j].stamp { states[j].continues(states[i]) }
-    }
+    (any i in 0..j { states[j].follows(states[i]) })
+      and (every i in 0..j {
+        if states[i].stamp == states[j].stamp { states[j].continues(states[i]) }
+      })
+      and every symbol: Symbol {
+        if states[0].has(symbol) and symbol.stamp == states[j].stamp {
+          states[j].has(symbol) and states[j].word(symbol) == states[0].word(symbol)
+        }
+      }
   }
 }
 
