@@ -225,7 +225,6 @@ fn remove(edit slots: [Slot], slot: Slot) {
     invariant slots[hole] == slot, slots[gap].is_vacant(), at != hole
     invariant not is_between(hole, gap, at), is_filled(slots, hole, at)
     invariant has_no_gaps(slots), used(slots) == used(old slots)
-    invariant every other in old slots { slots.has(other) }
     invariant every passed, other in slots {
       if is_between(hole, passed, at) { not is_between(other.hash % slots.size, hole, passed) }
     }
