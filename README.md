@@ -37,6 +37,7 @@ demo/main.stet runs its jobs on several cores. Build it with `stet build demo/ma
 | `table.freeze()` | Turns a table into a base, which never changes and is free to copy. |
 | `base.new_layer()` | Starts a job's layer. Make the layers before a parallel loop, which can't use `Random`. |
 | `layer.intern_temporary(word)` | Interns a word without asking a merge to keep it. |
+| `layer.cut_back(size)` | Drops every word with that number or a higher one. It fails with `SizeOutOfRange`, and changes nothing, unless the size is from the base's to the layer's own. |
 | `base.merge(layers)` | Returns a new `base`, and `translations` in the layers' order. It fails with `ForeignLayer` if one was started on another base. To use the layers afterward, pass a list that you keep, since `[first, second]` moves them. |
 | `translation.translate(symbol)` | Returns the new base's symbol, or none for a temporary word. Base symbols need no translating. |
 
@@ -44,7 +45,7 @@ Tables, bases and layers are all read in the same way.
 
 | Call | What it returns |
 |-|-|
-| `word(symbol)`, `text(symbol)` | The bytes or the text, without a copy. Like `translate`, they fail with `ForeignSymbol` for a symbol from somewhere else. `text` fails with `NotText` if the word isn't UTF-8. |
+| `word(symbol)`, `text(symbol)` | The bytes or the text, without a copy. Like `translate`, they fail with `ForeignSymbol` for a symbol from somewhere else, or one whose word was dropped. `text` fails with `NotText` if the word isn't UTF-8. |
 | `find(word)` | The word's symbol, if it has one. |
 | `has(symbol)` | Whether the symbol belongs here. |
 | `size()` | The number of words. Their numbers run from 0, with no gaps. |
@@ -53,6 +54,27 @@ Tables, bases and layers are all read in the same way.
 A symbol takes 12 bytes: its `number`, and a stamp that says where it came from. For bulk data you can store just the 4-byte number, and use `symbol_at` and `translation.translate_number`, which fails with `UnknownNumber` if it's out of range. Nothing can then tell that a number in range is from the wrong layer. A new table's or layer's stamp differs between runs, and its numbers don't.
 
 There's room for 2^31 words of any size, and after that adding one fails with `Full`.
+
+## Cutting a layer back
+To undo a bad record's words, note the layer's size before it, and cut back to that. This works in a parallel job, and on a loaded layer.
+
+```stet
+import local/interner { Table }
+
+fn main() {
+  var layer = Table.new().freeze().new_layer()
+  width = layer.intern("width")
+
+  size = layer.size()
+  height = layer.intern("height")
+  layer.cut_back(size)
+
+  area = layer.intern("area")
+  Console.print("{height} {area} {layer.has(height)} {layer.has(width)}")  // #1 #1 false true
+}
+```
+
+The dropped words reach no later merge or save, and new words take their numbers. Their symbols stay rejected, even if you intern the same word again. **A bare number isn't checked, so throw away any that you stored for the dropped words.** The words that stay are untouched, so a temporary one that the bad record kept stays kept. Other layers, earlier translations and saved bytes aren't affected.
 
 ## Saving and loading
 A base, a layer or a symbol can be turned into bytes, and loaded in any process on any machine. Saving leaves the original usable, and storing the bytes is up to you.
@@ -94,14 +116,19 @@ fn main() {
 | `Damaged` | A base or a layer was cut short, lengthened or changed. The checksum is a CRC-64, which doesn't stop a forger. |
 | `WrongBase` | The layer is another base's, even an earlier one's. |
 
-For words under 64 KB, the bytes take at most 6 for each word besides its own, 24 for each merge behind a base or each load behind a layer, and 128 more. A layer holds none of its base's words.
+For words under 64 KB, the bytes take at most 6 for each word besides its own, 24 for each merge behind a base or each load or cut behind a layer, and 128 more. Cuts with no surviving word between them count as one. A layer holds none of its base's words.
 
 ## Speed and memory
 Words sit end to end in 64 KB chunks, and each costs 19 to 30 bytes besides its own. Ten million short words peaked at 321 MB, where a `Map<Text, u32>` took 667 MB. In bench/main.stet, interning a word takes about 120 ns, against 50 to 90 for a Map, and merging four million new words takes 1.1 s on four cores. Each merge that adds a word copies the base's index (12 ms for five million words) and at most 64 KB of its words, so merge many layers at a time. A base of ten million short words saves in 0.2 s, and loads in 0.7 s.
 
+A cut takes about 130 ns for each short word that it drops, and keeps the room in the layer's index for later words. A layer remembers 16 bytes for each cut that counts above, and making, reading or translating one of its own symbols does a binary search of those. With a cut after each of a million words, reading them in a random order took 500 to 900 ns each, against 40 with no cuts.
+
 ## What's proved
-- A symbol gives back the word that was interned, as bytes or as text, whatever is interned later. Interning gives a new word the next number, adds no other word, and fails only for a new word when there's no room.
+- A symbol gives back the word that was interned, as bytes or as text, whatever is interned later, until a cut drops it. Interning gives a new word the next number, adds no other word, and fails only for a new word when there's no room.
 - Within a table, a base, or a layer and its base, two symbols are equal exactly when their words are.
+- A cut fails exactly when the size is out of range, and then changes nothing. Otherwise the layer has that size, and every word below it keeps its symbol and stays kept or temporary.
+- A dropped word can't be found or read, and its layer no longer keeps it. It reaches a later merge's base only if it's kept again, or another merged layer keeps it.
+- A cut that drops a word changes the layer's stamp, and cuts don't repeat a stamp until there have been 2^64 of them. A dropped symbol stays rejected through later interning, cuts and loads, unless the layer gets that symbol's stamp again.
 - Base symbols stay valid through a merge, with the same numbers and words.
 - The order of the layers makes no difference to whether a merge succeeds, or to the base that it gives.
 - A merge of a base's own layers adds the words that they kept, and no others, numbered in the order of their bytes. It fails only if those don't fit.
@@ -112,12 +139,12 @@ Words sit end to end in 64 KB chunks, and each costs 19 to 30 bytes besides its 
 - Each table draws its 16-byte hash key from `Random`, and its bases and layers keep that key. A loaded base keeps it for its merges' stamps, and draws a new one for its index.
 - A saved symbol loads back equal. A saved base always loads, and so does a saved layer on its base or a loaded copy of that. Each then accepts and rejects the same symbols as before, with the same words, and a layer has the same temporary words. A base with another stamp or size refuses the layer.
 - A loaded copy's layers count as the base's own. Merges that add the same words to a base and to its copy give the same base, and the same base always saves to the same bytes.
-- Assuming that each load draws a different stamp, a layer and its loads share just the symbols from before the save, and no symbol is read as two different words, however often they're saved and loaded.
+- Assuming that each load and each cut gets a different stamp, no symbol is read as two different words, however often a layer is saved, loaded and cut. Until one of them is cut, a layer and its loads share just the symbols from before the save.
 - Whatever the bytes, loading fails, or gives a base or a layer in which two symbols are equal exactly when their words are. It fails if the tag, the version or the checksum is wrong.
-- Interning, merging, and writing or reading saved bytes always end, and the package doesn't panic, short of running out of memory.
+- Interning, cutting, merging, and writing or reading saved bytes always end, and the package doesn't panic, short of running out of memory.
 
 ## Where the proofs stop
-They show how stamps are made, and what follows if they differ, but unrelated stamps differ only by chance. Two given tables or layers match about once in 2^64. For two branches of a base, it's at most about once in 2^64 for each word that they've added since they parted. If stamps did match, a foreign symbol could be read as another word, or a foreign layer merged. Whoever forges saved bytes can make them match. The two assumptions above are written out as `no_stamps_clash` in stamp_laws.stet and `is_history` in saving_laws.stet.
+They show how stamps are made, and what follows if they differ, but unrelated stamps differ only by chance. Two given tables or layers match about once in 2^64, and once more for each cut that either has had, since a cut adds a fixed number to the stamp. For two branches of a base, it's at most about once in 2^64 for each word that they've added since they parted. If stamps did match, a foreign symbol could be read as another word, or a foreign layer merged. Whoever forges saved bytes can make them match. The two assumptions above are written out as `no_stamps_clash` in stamp_laws.stet and `is_history` in saving_laws.stet.
 
 Those odds, and the defense against words that are chosen to collide, rely on SipHash-1-3 and on `Random` being unpredictable. A provider of `Random` that repeats its bytes defeats both with no warning, so don't give two jobs providers with the same seed. The proofs also take it that Stet's standard library keeps its claims, and that parallel work has a plain loop's result.
 
@@ -126,8 +153,9 @@ Those odds, and the defense against words that are chosen to collide, rely on Si
 - A word's hash depends on the whole key and the whole word, and uses all of its 32 bits.
 - A program that copies a table or a layer, or assigns to a symbol's fields, doesn't compile.
 - A job costs about the same however many words or merges its base has, and so does saving and loading its layer. Saving and loading a base's history takes time in proportion to its length.
+- A cut costs about the same however many words stay, and however many cuts came before.
 - Saved bytes keep to the sizes above, load in other processes, and haven't changed since version 1.
 - A base or a layer that's cut short, lengthened or has a bit flipped is refused, and a symbol with a flipped bit is rejected where it's used.
 - Words sit end to end in chunks, the limit is 2^31 words, and symbols take 12 bytes and sort by their numbers.
 
-The tests also compare generated jobs with plain lists, and run eight jobs on real threads. Nothing checks the other figures for speed and memory, which were measured by hand, as was the memory that forged bytes can make a load use.
+The tests also compare generated jobs, cuts, saves and loads with plain lists, and run jobs that intern and cut on real threads. Nothing checks the other figures for speed and memory, which were measured by hand, as was the memory that forged bytes can make a load use.

@@ -1,5 +1,6 @@
-// A job mustn't cost more because its base is large or has a long history. Time is simulated in
-// other tests, so this is a script. It compares timings, which keeps the machine's speed out of it.
+// A job mustn't cost more because its base is large or has a long history, nor a cut because its
+// layer is or has. Time is simulated in other tests, so this is a script. It compares timings,
+// which keeps the machine's speed out of it.
 import interner { Base, Layer, Table }
 
 const job_count = 20_000
