@@ -124,29 +124,48 @@ Words sit end to end in 64 KB chunks, and each costs 19 to 30 bytes besides its 
 A cut takes about 130 ns for each short word that it drops, and keeps the room in the layer's index for later words. A layer remembers 16 bytes for each cut that counts above, and making, reading or translating one of its own symbols does a binary search of those. With a cut after each of a million words, reading them in a random order took 500 to 900 ns each, against 40 with no cuts.
 
 ## What's proved
-- A symbol gives back the word that was interned, as bytes or as text, whatever is interned later, until a cut drops it. Interning gives a new word the next number, adds no other word, and fails only for a new word when there's no room.
+**Interning**
+- A symbol gives back the word that was interned, as bytes or as text, whatever is interned later, until a cut drops it.
+- Interning gives a new word the next number, adds no other word, and fails only for a new word when there's no room.
 - Within a table, a base, or a layer and its base, two symbols are equal exactly when their words are.
+
+**Cutting**
 - A cut fails exactly when the size is out of range, and then changes nothing. Otherwise the layer has that size, and every word below it keeps its symbol and stays kept or temporary.
-- A dropped word can't be found or read, and its layer no longer keeps it. It reaches a later merge's base only if it's kept again, or another merged layer keeps it.
-- A cut that drops a word changes the layer's stamp, and cuts don't repeat a stamp until there have been 2^64 of them. A dropped symbol stays rejected through later interning, cuts and loads, unless the layer gets that symbol's stamp again.
-- Base symbols stay valid through a merge, with the same numbers and words.
+- A dropped word can't be found or read in the layer that was cut. It reaches a later merge's base only if it's kept again, or another merged layer keeps it. A layer that's loaded from bytes saved before the cut still has the word and its symbol.
+
+**Merging a base's own layers**
+- Base symbols stay valid, with the same numbers and words.
 - The order of the layers makes no difference to whether a merge succeeds, or to the base that it gives.
-- A merge of a base's own layers adds the words that they kept, and no others, numbered in the order of their bytes. It fails only if those don't fit.
-- A merge refuses a layer whose base has another stamp or another size than its own. Assuming that no stamps match by chance or forgery, it refuses any layer whose base doesn't have exactly its symbols and words.
-- After a merge of a base's own layers, a translated symbol means the same word. It's none exactly when the word was temporary in that layer, whatever the other layers kept. A bare number translates as its symbol does, and fails exactly when it's out of range.
-- A table, a base or a layer rejects any symbol whose stamp is neither its own nor in its list of ancestors. Two layers of a base, or two merges of it, share only the base's symbols if they have no stamp of their own in common. A translation accepts only its layer's symbols.
-- The stamp of a table, or of a new or loaded layer, is 64 bits freshly drawn from `Random`, and freezing a table keeps it. A merged base's is the 64-bit result of hashing the old base's stamp with every new word in turn.
-- Each table draws its 16-byte hash key from `Random`, and its bases and layers keep that key. A loaded base keeps it for its merges' stamps, and draws a new one for its index.
-- A saved symbol loads back equal. A saved base always loads, and so does a saved layer on its base or a loaded copy of that. Each then accepts and rejects the same symbols as before, with the same words, and a layer has the same temporary words. A base with another stamp or size refuses the layer.
-- A loaded copy's layers count as the base's own. Merges that add the same words to a base and to its copy give the same base, and the same base always saves to the same bytes.
-- Assuming that each load and each cut gets a different stamp, no symbol is read as two different words, however often a layer is saved, loaded and cut. Until one of them is cut, a layer and its loads share just the symbols from before the save.
-- Whatever the bytes, loading fails, or gives a base or a layer in which two symbols are equal exactly when their words are. It fails if the tag, the version or the checksum is wrong.
+- A merge adds the words that the layers kept, and no others, numbered in the order of their bytes. It fails only if those don't fit.
+- A translated symbol means the same word. It's none exactly when the word was temporary in that layer, whatever the other layers kept.
+- A translation accepts just the symbols that its layer did. A bare number translates as its symbol does, and fails exactly when it's out of range.
+
+**Saving and loading**
+- A saved symbol loads back equal.
+- A saved base always loads, and so does a saved layer on its base. Each then accepts and rejects the same symbols as when it was saved, with the same words, and a layer has the same temporary words.
+- A base and its loaded copy take each other's layers, and save to the same bytes. Merges that add the same words to each give the same base.
+- Whatever the bytes, loading a base or a layer either fails, or gives one in which two symbols are equal exactly when their words are. It fails if the kind, the version or the checksum is wrong.
+
+**Symbols and layers from elsewhere, as long as stamps don't match by chance or forgery**
+- A table, a base or a layer rejects any symbol that wasn't made by it, or by something that it came from. So two new layers of a base, or two merges that add different words to it, share only the base's symbols.
+- A merge refuses any layer whose base doesn't have exactly its symbols and words, and so does `load_layer`.
+- A layer goes on rejecting a dropped symbol, however it's added to, cut, or saved and loaded afterward.
+- No symbol is read as two different words, however often a layer is saved, loaded and cut. Until one of them is cut, a layer and its loads share just the symbols from before the save.
+
+**Stamps and hash keys**
+- The stamp of a table, or of a new or loaded layer, is 64 bits freshly drawn from `Random`, and freezing a table keeps it. A merged base's is a 64-bit hash of the old base's stamp and every new word.
+- A cut that drops a word changes the layer's stamp, and cuts don't repeat a stamp until there have been 2^64 of them.
+- Each table draws its 16-byte hash key from `Random`, and its bases and layers keep that key. A loaded base keeps it for its merges' stamps, and draws a new one for finding words.
+
+**Finishing**
 - Interning, cutting, merging, and writing or reading saved bytes always end, and the package doesn't panic, short of running out of memory.
 
 ## Where the proofs stop
-They show how stamps are made, and what follows if they differ, but unrelated stamps differ only by chance. Two given tables or layers match about once in 2^64, and once more for each cut that either has had, since a cut adds a fixed number to the stamp. For two branches of a base, it's at most about once in 2^64 for each word that they've added since they parted. If stamps did match, a foreign symbol could be read as another word, or a foreign layer merged. Whoever forges saved bytes can make them match. The two assumptions above are written out as `no_stamps_clash` in stamp_laws.stet and `is_history` in saving_laws.stet.
+It isn't proved that unrelated stamps differ. Two given tables or layers match about once in 2^64, and once more for each cut that either has had, since a cut adds a fixed number to the stamp. For two branches of a base, it's at most about once in 2^64 for each word that they've added since they parted. Whoever forges saved bytes can make them match. If they do, a foreign or dropped symbol could be read as another word, or a foreign layer merged. The exact assumptions are `no_stamps_clash` in stamp_laws.stet and `is_history` in saving_laws.stet.
 
-Those odds, and the defense against words that are chosen to collide, rely on SipHash-1-3 and on `Random` being unpredictable. A provider of `Random` that repeats its bytes defeats both with no warning, so don't give two jobs providers with the same seed. The proofs also take it that Stet's standard library keeps its claims, and that parallel work has a plain loop's result.
+No limit on time or memory is proved. Whoever has a saved base can choose words that collide in the original, so that a layer of 2 MB takes a minute to load onto it.
+
+The odds above, and the defense against words that are chosen to collide, rely on SipHash-1-3 and on `Random` being unpredictable. A provider of `Random` that repeats its bytes defeats both with no warning, so don't give two jobs providers with the same seed. The proofs also take it that Stet's standard library keeps its claims, and that parallel work has a plain loop's result.
 
 ## What's only tested
 - Separate tables, layers and branches do get different stamps, and so reject each other's symbols and layers. That includes generated trees of merges.
