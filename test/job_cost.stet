@@ -1,7 +1,9 @@
 // A job mustn't cost more because its base is large or has a long history, nor a cut because its
-// layer is or has. Time is simulated in other tests, so this is a script. It compares timings,
-// which keeps the machine's speed out of it.
+// layer is or has. Nor may words that were chosen by reading a saved base. Time is simulated in
+// other tests, so this is a script. It compares timings, which keeps the machine's speed out of it.
+import bytes { Bytes }
 import interner { Base, Layer, Table }
+import siphash
 
 const job_count = 20_000
 
@@ -118,10 +120,80 @@ fn expect_usual_cost_of_cuts() {
   }
 }
 
+// A saved base, as someone who only wants its key would read it.
+data SavedKey is Bytes { key: [u8; 16], rest: bytes.Unknown }
+
+// If words were found by their hash with the saved key, these would all crowd into 8,192 slots.
+fn chosen_words(saved: [u8], count: Int) -> List<Text> {
+  body = bytes.try_decode<SavedKey>(saved[5..saved.size - 8]) else panic("a saved base has a key")
+  var words = List<Text>(), n = 0
+  while words.size < count {
+    word = "w{n}"
+    if siphash.siphash13(body.key, 0, word) % (1 << 19) < 8192 { words.push(word) }
+    n += 1
+  }
+
+  words
+}
+
+fn layer_with(base: Base, words: [Text]) -> Layer {
+  var layer = base.new_layer()
+  for at, word in words {
+    if layer.intern(word).number != base.size() + at { panic("a word got the wrong number") }
+  }
+
+  layer
+}
+
+// A loaded copy is the yardstick, since it finds words with a key that was never saved.
+fn expect_usual_cost_on(base: Base, chosen: [Text]) {
+  ordinary = List.filled_by(chosen.size, n => "w{n}")
+  compare(
+    "interning chosen words",
+    best_time(() => { _ = layer_with(base, chosen) }),
+    best_time(() => { _ = layer_with(base, ordinary) }),
+  )
+
+  loaded = Base.load(base.save())
+  saved = layer_with(loaded, chosen).save()
+  compare(
+    "loading chosen words",
+    best_time(() => { _ = base.load_layer(saved) }),
+    best_time(() => { _ = loaded.load_layer(saved) }),
+  )
+
+  ours = [base.load_layer(saved)]
+  theirs = [loaded.load_layer(saved)]
+  compare(
+    "merging chosen words",
+    best_time(() => { _ = base.merge(ours) }),
+    best_time(() => { _ = loaded.merge(theirs) }),
+  )
+
+  merged = base.merge(ours).base
+  if merged.size() != base.size() + chosen.size { panic("a merge lost a word") }
+  if merged.save() != loaded.merge(theirs).base.save() { panic("the two merges differ") }
+}
+
+fn expect_usual_cost_of_chosen_words() {
+  var names = Table.new()
+  for word in ["let", "if"] { _ = names.intern(word) }
+  base = names.freeze()
+  merged = base.merge([layer_with(base, ["width"])]).base
+
+  // If the words do collide, the first count says so in seconds, and the second would take minutes.
+  for count in [19_000, 190_000] {
+    chosen = chosen_words(base.save(), count)
+    expect_usual_cost_on(base, chosen)
+    expect_usual_cost_on(merged, chosen)
+  }
+}
+
 fn main() {
   expect_usual_cost("many words", base_of_size(200_000))
   much_merged = base_after_merges(20_000)
   expect_usual_cost("many merges", much_merged)
   expect_linear_loading(base_after_merges(200), much_merged)
   expect_usual_cost_of_cuts()
+  expect_usual_cost_of_chosen_words()
 }
