@@ -13,10 +13,14 @@ pub fn Table.freeze(take self) -> Base {
   claim every symbol: Symbol { result.has(symbol) == (old self).has(symbol) }
   claim result.lineage.latest.stamp == old @stamp  // A merge checks this, even with no symbols.
   claim result.lineage.key == old @words.key
+  claim identical(result.lineage.value, (old self).lineage())
 
-  latest = Generation { stamp: @stamp, end: @size() }
-  lineage = Lineage { key: @words.key, earlier: [], latest }
-  Base { lineage: Frozen.of(lineage), words: Frozen.of(@words) }
+  Base { lineage: Frozen.of(@lineage()), words: Frozen.of(@words) }
+}
+
+// Apart from the words, this is all that a saved base holds of its table.
+fn Table.lineage(self) -> Lineage {
+  Lineage { key: @words.key, earlier: [], latest: Generation { stamp: @stamp, end: @size() } }
 }
 
 // Returns the number of distinct words.

@@ -80,6 +80,33 @@ test "words that were chosen to collide under a saved key are spread out once th
   expect Base.load(saved).words.key != attacked.words.key
 }
 
+// Each round adds its words in a layer, which may be saved and loaded, and then merges that. The
+// base may first be swapped for a loaded copy.
+data Round { words: List<Text>, loads_base: Bool, loads_layer: Bool }
+type Rounds = List<Round> where it.size <= 5
+
+test "nothing that's saved holds any hash key" (first_words: List<Text>, rounds: Rounds) {
+  var names = Table.new()
+  var saved = first_words.flat_map(word => copy names.intern(word).save()[..])
+  var base = names.freeze(), keys: List<HashKey> = [base.words.key]
+  saved.append(base.save())
+  for round in rounds {
+    if round.loads_base { base = Base.load(base.save()) }
+    var layer = base.new_layer()
+    for word in round.words { saved.extend(layer.intern(word).save()) }
+    if round.loads_layer { layer = base.load_layer(layer.save()) }
+    saved.append(layer.save())
+    keys.push(layer.own_words.key)
+    base = base.merge([layer]).base
+    saved.append(base.save())
+    keys.push(base.words.key)
+  }
+
+  for key in keys {
+    expect not saved.contains(key[..8]) and not saved.contains(key[8..])
+  }
+}
+
 // ## Forged bytes, whose checksum is right
 
 fn forge_base(words: Str, earlier_ends: [Size], end: Size) -> List<u8> {

@@ -54,6 +54,26 @@ pub proof fn same_base_merges_the_same(ours: Base, theirs: Base, left: [Layer], 
   }
 }
 
+// Nothing that's saved tells its reader which words would collide. With any other hash key, a table
+// gives the same symbols, and freezes to the same words and lineage. By the laws above for the same
+// base, that base and every later one then save to the same bytes.
+pub proof fn table_hides_its_hash_key(ours: Table, theirs: Table, number: Int) {
+  require identical(theirs, Table { ..ours, words: theirs.words })
+  require ours.contents() == theirs.contents()
+
+  claim ours.symbol_at(number) == theirs.symbol_at(number)
+  claim identical(ours.lineage(), theirs.lineage())
+}
+
+// In the same way, a layer gives the same symbols and saved bytes with any other hash key.
+pub proof fn layer_hides_its_hash_key(ours: Layer, theirs: Layer, number: Int) {
+  require identical(theirs, Layer { ..ours, base: theirs.base, own_words: theirs.own_words })
+  require ours.base.is_same_as(theirs.base)
+  require ours.own_words.contents() == theirs.own_words.contents()
+
+  claim ours.symbol_at(number) == theirs.symbol_at(number), ours.save() == theirs.save()
+}
+
 // A layer still continues the one that it was loaded from, whatever it has interned since.
 pub proof fn interning_still_continues(saved: Layer, loaded: Layer, later: Layer) {
   require loaded.continues(saved), later.continues(loaded), later.stamp == loaded.stamp
