@@ -10,7 +10,7 @@
 4. Merging the same layers in any order gives the same numbering.
 5. A merge loses no word that a job kept, and adds no other. A translated symbol means the same word as before.
 6. A symbol from an unrelated table, layer or branch is rejected, and never read as some other word.
-7. Whoever writes my input can't choose words that collide, since each table has its own random hash key. I have to keep my saved bases from them, since those hold it.
+7. Nobody can choose words that collide in a table, base, layer or merge of mine, even if they write my input and have all of my saved bases, layers and symbols.
 8. Saving and loading changes no answer: every symbol means the same word afterward, and one that was rejected is still rejected.
 9. However often a layer is saved, loaded and cut back, no symbol is ever read as two different words.
 10. Whatever bytes I load, I get an error, or a base or layer in which two symbols are equal exactly when their words are. No bytes cause a panic, a hang, or memory use out of proportion to their length.
@@ -33,5 +33,6 @@
 - The next new word after a cut takes the first freed number. A dropped word that's interned again is new: it's kept or temporary as then asked, and its old symbol stays rejected even if it gets its old number.
 - A layer and each of its loaded copies share the symbols from before the save, until a cut drops them, and reject each other's later ones. Keeping a temporary word in one doesn't affect the others.
 - For words under 64 KB, saved bytes take at most 6 bytes a word besides its own, 24 for each merge behind a base or each load or cut behind a layer, and 128 more. Cuts with no surviving word between them count as one. Saving and loading take time in proportion to the bytes, however large a layer's base is.
+- Bytes that were saved in version 1 of the format always load, save again and merge in the same way, whichever release saved them.
 - Loading checks the kind, then the version, then the checksum, and only then a layer's base. So damage to the first four bytes is reported as the wrong kind, a changed fifth byte as an unknown version, and no accident as another base's layer.
 - Any 12 bytes load as a symbol, and any other length is the wrong kind. A symbol with a flipped bit loads, and is rejected where it's used.

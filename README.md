@@ -79,7 +79,9 @@ The dropped words reach no later merge or save, and new words take their numbers
 ## Saving and loading
 A base, a layer or a symbol can be turned into bytes, and loaded in any process on any machine. Saving leaves the original usable, and storing the bytes is up to you.
 
-**Keep a saved base from whoever writes your input.** It holds the secret hash key, with which they could choose words that collide. Saved layers and symbols don't hold it.
+Nothing that you save holds the hash key that words are found by, so its reader can't choose words that collide and slow you down.
+
+**Keep a saved base from anyone who mustn't read its words, or who might want one of your symbols read as the wrong word.** It holds the key that merges' stamps are hashed with. With that and a few billion hashes, whoever writes your input can find two sets of words whose merges into one base get the same stamp. Those two branches would then accept each other's symbols and layers. Saved layers and symbols don't hold that key. But all three hold stamps, so whoever has one can forge bytes that carry them. Only load bytes from jobs that you trust not to.
 
 ```stet
 import local/interner { Base, Symbol, Table }
@@ -155,21 +157,23 @@ A cut takes about 130 ns for each short word that it drops, and keeps the room i
 **Stamps and hash keys**
 - The stamp of a table, or of a new or loaded layer, is 64 bits freshly drawn from `Random`, and freezing a table keeps it. A merged base's is a 64-bit hash of the old base's stamp and every new word.
 - A cut that drops a word changes the layer's stamp, and cuts don't repeat a stamp until there have been 2^64 of them.
-- Each table draws its 16-byte hash key from `Random`, and its bases and layers keep that key. A loaded base keeps it for its merges' stamps, and draws a new one for finding words.
+- Each table draws two separate 16-byte keys from `Random`: a hash key for finding words, and a stamp key for its merges' stamps. Its bases and layers keep both. A loaded base keeps the stamp key, and draws a new hash key.
+- No symbol, saved base or saved layer depends on a hash key. With any other, it would be just the same.
 
 **Finishing**
 - Interning, cutting, merging, and writing or reading saved bytes always end, and the package doesn't panic, short of running out of memory.
 
 ## Where the proofs stop
-It isn't proved that unrelated stamps differ. Two given tables or layers match about once in 2^64, and once more for each cut that either has had, since a cut adds a fixed number to the stamp. For two branches of a base, it's at most about once in 2^64 for each word that they've added since they parted. Whoever forges saved bytes can make them match. If they do, a foreign or dropped symbol could be read as another word, or a foreign layer merged. The exact assumptions are `no_stamps_clash` in stamp_laws.stet and `is_history` in saving_laws.stet.
+It isn't proved that unrelated stamps differ. Two given tables or layers match about once in 2^64, and once more for each cut that either has had, since a cut adds a fixed number to the stamp. For two branches of a base, it's at most about once in 2^64 for each word that they've added since they parted. Whoever forges saved bytes can make them match, and so can someone who has a saved base and chooses the words that are merged. If they do, a foreign or dropped symbol could be read as another word, or a foreign layer merged. The exact assumptions are `no_stamps_clash` in stamp_laws.stet and `is_history` in saving_laws.stet.
 
-No limit on time or memory is proved. Whoever has a saved base can choose words that collide in the original, so that a layer of 2 MB takes a minute to load onto it.
+No limit on time or memory is proved.
 
 The odds above, and the defense against words that are chosen to collide, rely on SipHash-1-3 and on `Random` being unpredictable. A provider of `Random` that repeats its bytes defeats both with no warning, so don't give two jobs providers with the same seed. The proofs also take it that Stet's standard library keeps its claims, and that parallel work has a plain loop's result.
 
 ## What's only tested
 - Separate tables, layers and branches do get different stamps, and so reject each other's symbols and layers. That includes generated trees of merges.
 - A word's hash depends on the whole key and the whole word, and uses all of its 32 bits.
+- Words that are chosen to collide under the key in a saved base cost about as much as any others to intern, load and merge, on that base and on one that's merged from it.
 - A program that copies a table or a layer, or assigns to a symbol's fields, doesn't compile.
 - A job costs about the same however many words or merges its base has, and so does saving and loading its layer. Saving and loading a base's history takes time in proportion to its length.
 - A cut costs about the same however many words stay, and however many cuts came before.

@@ -12,7 +12,7 @@ pub fn Table.freeze(take self) -> Base {
   claim result.contents() == (old self).contents(), result.words.key == old @words.key
   claim every symbol: Symbol { result.has(symbol) == (old self).has(symbol) }
   claim result.lineage.latest.stamp == old @stamp  // A merge checks this, even with no symbols.
-  claim result.lineage.key == old @words.key
+  claim result.lineage.key == old @stamp_key
   claim identical(result.lineage.value, (old self).lineage())
 
   Base { lineage: Frozen.of(@lineage()), words: Frozen.of(@words) }
@@ -20,7 +20,7 @@ pub fn Table.freeze(take self) -> Base {
 
 // Apart from the words, this is all that a saved base holds of its table.
 fn Table.lineage(self) -> Lineage {
-  Lineage { key: @words.key, earlier: [], latest: Generation { stamp: @stamp, end: @size() } }
+  Lineage { key: @stamp_key, earlier: [], latest: Generation { stamp: @stamp, end: @size() } }
 }
 
 // Returns the number of distinct words.

@@ -61,6 +61,22 @@ test "hash keys use all of their bits, and a stamp doesn't give them away" {
   expect uses_all_64_bits(tables.map(names => names.words.key.load_le64(half) ^ names.stamp.bits()))
 }
 
+test "stamp keys use all of their bits, and are unrelated to hash keys and stamps" {
+  bases = List.filled_by(sample_size, _ => Table.new().freeze())
+  (half, other_half) = (each(0, 8), each(0, 8))
+  bits = bases.map(base => base.lineage.key.load_le64(half))
+  expect uses_all_64_bits(bits)
+  expect uses_all_64_bits(
+    bases.map(base => base.lineage.key.load_le64(0) ^ base.lineage.key.load_le64(8))
+  )
+  expect uses_all_64_bits(
+    List.filled_by(sample_size, i => bits[i] ^ bases[i].words.key.load_le64(other_half))
+  )
+  expect uses_all_64_bits(
+    List.filled_by(sample_size, i => bits[i] ^ bases[i].lineage.latest.stamp.bits())
+  )
+}
+
 test "words that were chosen to collide in one table are spread out in the next" {
   studied = Table.new()
   attacked = Table.new()

@@ -6,7 +6,8 @@ part of interner
 // The numbers that one table, merge or layer gave out. They follow the previous generation's.
 type Generation { stamp: Stamp, end: Size }
 
-// `key` is the first table's hash key, which every merge's stamp is hashed with.
+// `key` is the first table's stamp key, which every merge's stamp is hashed with. It's saved, so no
+// word may be found by it.
 type Lineage { key: HashKey, earlier: List<Generation>, latest: Generation }
   claim @latest.end <= max_words
   claim every j, generation in @earlier {

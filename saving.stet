@@ -76,8 +76,8 @@ data SavedBase is Bytes {
   words: List<[u8]>,
 }
 
-// Returns bytes that `Base.load` turns back into this base. They hold the secret hash key, so keep
-// them from whoever writes your input.
+// Returns bytes that `Base.load` turns back into this base. They hold the key that its merges'
+// stamps are hashed with, so whoever reads them can search for input that makes two stamps match.
 pub fn Base.save(self) -> List<u8> {
   claim @saves_as(result)
   claim terminates
@@ -93,11 +93,13 @@ pub fn Base.load(saved: [u8]) -> Base fails WrongKind | UnknownVersion | Damaged
   }
 
   claim if succeeds { is_intact(saved, base_tag) }
-  claim if succeeds { last random_key returned drawn and result.words.key == drawn }
+  claim if succeeds {
+    last Random.bytes returned drawn and result.words.key[..] == drawn
+  }
 
   // The index gets a new key. With the saved one, forged bytes could hold a key together with words
   // that collide under it, and take quadratic time to load.
-  Base.decode(saved, index_key: random_key())
+  Base.decode(saved, index_key: key_from(Random.bytes(16)))
 }
 
 fn Base.decode(saved: [u8], index_key: HashKey) -> Base fails WrongKind | UnknownVersion | Damaged {

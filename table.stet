@@ -4,8 +4,10 @@ part of interner
 
 // An interner with one owner. It can't be copied, since the two copies could then give the same
 // symbol to different words.
-pub unique type Table { stamp: Stamp, words: WordSet }
-  claim every method { @stamp == old @stamp and @words.key == old @words.key }
+pub unique type Table { stamp: Stamp, stamp_key: HashKey, words: WordSet }
+  claim every method {
+    @stamp == old @stamp and @stamp_key == old @stamp_key and @words.key == old @words.key
+  }
   claim every method {
     every symbol: Symbol {
       if (old self).has(symbol) { @has(symbol) and @word(symbol) == (old self).word(symbol) }
@@ -15,17 +17,22 @@ pub unique type Table { stamp: Stamp, words: WordSet }
 pub fn Table.new() -> Table uses Random {
   claim result.size() == 0
   claim last Stamp.random returned drawn and result.stamp == drawn
-  claim any Random.bytes(_) returned drawn { result.words.key[..] == drawn }
+  claim any Random.bytes(_) returned drawn { result.words.key[..] + result.stamp_key[..] == drawn }
 
-  key = random_key()
-  Table { stamp: Stamp.random(), words: WordSet.new(key) }
+  // The stamp key is saved with every base, so it mustn't be the one that words are found by. Each
+  // draw is a system call, so the two share one.
+  drawn = Random.bytes(32)
+  words = WordSet.new(key_from(drawn[..16]))
+  Table { stamp: Stamp.random(), stamp_key: key_from(drawn[16..]), words }
 }
 
-fn random_key() -> HashKey {
-  claim last Random.bytes returned drawn and result[..] == drawn
+fn key_from(drawn: [u8]) -> HashKey {
+  require drawn.size == 16
+
+  claim result[..] == drawn
 
   var key: HashKey = [0; 16]
-  key.copy_from(Random.bytes(key.size))
+  key.copy_from(drawn)
   key
 }
 
