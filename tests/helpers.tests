@@ -30,3 +30,9 @@ pub fn words_of(base: Base) -> List<Text> {
     base.text(base.symbol_at(number) else panic("a base's numbers have no gaps"))
   })
 }
+
+// What ForeignSymbol says of any symbol with this number.
+pub fn rejection_of(number: Int) -> Text {
+  "symbol #{number} doesn't belong here: it's from another table, layer or merge, "
+    + "was dropped by a cut, or was made after its layer was saved or merged"
+}
