@@ -2,7 +2,7 @@
 // the tickets. There a layer is a list of entries. Saving or loading it just copies the list, and a
 // cut shortens it.
 import interner { Base, ForeignSymbol, Layer, SizeOutOfRange, Symbol, Translation }
-import ./helpers { base_of, merged_with, reloaded }
+import ./helpers { base_of, merged_with, rejection_of, reloaded }
 
 type Word = a | b | c | d | e
 type CutSize = Int where 0 <= it <= 6
@@ -32,8 +32,9 @@ fn expect_entries(
       expected = if entry.is_kept { merged.find(entry.word) } else { none }
       expect translation.translate(symbol) == expected
     } else {
-      expect layer.word(symbol) fails ForeignSymbol { .. }
-      expect translation.translate(symbol) fails ForeignSymbol { .. }
+      reason = rejection_of(symbol.number)
+      expect layer.word(symbol) fails ForeignSymbol(error) and "{error}" == reason
+      expect translation.translate(symbol) fails ForeignSymbol(error) and "{error}" == reason
     }
   }
 }
