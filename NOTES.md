@@ -27,6 +27,7 @@
 - A merge leaves the old base and the layers usable. A word that a layer adds afterward isn't in its translation.
 - Merges that add the same words to the same base give the same base, and one that adds nothing gives the old base. Merges that add different words reject each other's new symbols.
 - Translating a new symbol a second time is rejected.
+- A rejected symbol's error always has the same text, with its number. That lists every possible cause, since the real one can't always be known.
 - The same base always saves to the same bytes, whatever order its layers were merged in, and whether or not it was loaded.
 - A layer can be cut back to any size from its base's to its own, even below the size at which it was loaded. Any other size fails, and changes nothing. A cut affects no other layer, earlier translation or saved bytes.
 - A cut needs no `Random`, and its time goes with the words that it drops. One that drops nothing changes nothing.

@@ -45,7 +45,7 @@ Tables, bases and layers are all read in the same way.
 
 | Call | What it returns |
 |-|-|
-| `word(symbol)`, `text(symbol)` | The bytes or the text, without a copy. Like `translate`, they fail with `ForeignSymbol` for a symbol from somewhere else, or one whose word was dropped. `text` fails with `NotText` if the word isn't UTF-8. |
+| `word(symbol)`, `text(symbol)` | The bytes or the text, without a copy. Like `translate`, they fail with `ForeignSymbol` for a symbol that's from another table, layer or merge, was dropped by a cut, or was made after its layer was saved or merged. `text` fails with `NotText` if the word isn't UTF-8. |
 | `find(word)` | The word's symbol, if it has one. |
 | `has(symbol)` | Whether the symbol belongs here. |
 | `size()` | The number of words. Their numbers run from 0, with no gaps. |

@@ -13,12 +13,13 @@ pub Symbol is Shown {
   fn text(self) -> Text { "#{@number}" }
 }
 
-// The symbol came from an unrelated table, layer or merge, or its word was dropped by a cut.
+// The symbol is from another table, layer or merge, was dropped by a cut, or was made after its
+// layer was saved or merged. Which of those it was can't always be known.
 pub data ForeignSymbol { symbol: Symbol }
 
 pub ForeignSymbol is Shown {
   fn text(self) -> LogLine {
-    "symbol #{@symbol.number} is from an unrelated table, layer or merge"
+    "symbol #{@symbol.number} doesn't belong here: it's from another table, layer or merge, was dropped by a cut, or was made after its layer was saved or merged"
   }
 }
 

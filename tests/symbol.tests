@@ -28,7 +28,7 @@ test "a symbol takes 12 bytes" {
 
 test "each failure says what went wrong" {
   symbol = try base_of("if else").find("else")
-  expect "{ForeignSymbol { symbol }}" == "symbol #1 is from an unrelated table, layer or merge"
+  expect "{ForeignSymbol { symbol }}" == rejection_of(1)
   expect "{NotText { symbol }}" == "the word of symbol #1 isn't UTF-8"
   expect "{ForeignLayer { index: 2 }}" == "layer 2 was started on another base"
   expect "{UnknownNumber { number: 3 }}" == "the merged layer had no symbol #3"
