@@ -4,6 +4,14 @@
 set -eu
 
 languages="c python js wasm rust go swift kotlin"
+
+# These are all the errors that a call can fail with, except the two that hold a symbol. A symbol's
+# fields are private, so Stet can't pass one to another language inside an error.
+errors=$(
+  stet doc interner.stet | sed -n 's|  //.*||; s/ uses .*//; s/^pub fn .* fails //p' |
+    tr -s '| ' '\n' | sort -u | grep -v -x -e ForeignSymbol -e NotText
+)
+
 work=$(mktemp -d)
 trap 'rm -rf "$work"' EXIT
 
@@ -25,6 +33,13 @@ export fn count_words(words: [Text]) -> Int fails Full {
 }
 END
 
+echo "import ./interner/interner" > errors.stet
+for error in $errors; do
+  name=$(echo "$error" | tr 'A-Z' 'a-z')
+  echo "export fn pass_$name(take error: interner.$error) fails interner.$error { fail error }"
+done >> errors.stet
+
 for language in $languages; do
-  stet build counter.stet --dev --lib "$language" -o "out/$language"
+  stet build errors.stet --dev --lib "$language" -o "out/errors-$language"
+  stet build counter.stet --dev --lib "$language" -o "out/counter-$language"
 done
