@@ -55,6 +55,8 @@ A symbol takes 12 bytes: its `number`, and a stamp that says where it came from.
 
 There's room for 2^31 words of any size, and after that adding one fails with `Full`.
 
+If you build your own code as a library for another language, an `export fn` can fail with any of these errors, or those below, except `ForeignSymbol` and `NotText`. Those two hold a symbol, so catch them first.
+
 ## Cutting a layer back
 To undo a bad record's words, note the layer's size before it, and cut back to that. This works in a parallel job, and on a loaded layer.
 
@@ -175,6 +177,7 @@ The odds above, and the defense against words that are chosen to collide, rely o
 - A word's hash depends on the whole key and the whole word, and uses all of its 32 bits.
 - Words that are chosen to collide under the key in a saved base cost about as much as any others to intern, load and merge, on that base and on one that's merged from it.
 - A program that copies a table or a layer, or assigns to a symbol's fields, doesn't compile.
+- Another project can export a call that fails with any error that holds no symbol, to C, Python, JavaScript, Wasm, Rust, Go, Swift and Kotlin. Those libraries are only built, and not run.
 - A job costs about the same however many words or merges its base has, and so does saving and loading its layer. Saving and loading a base's history takes time in proportion to its length.
 - A cut costs about the same however many words stay, and however many cuts came before.
 - Saved bytes keep to the sizes above, load in other processes, and haven't changed since version 1.

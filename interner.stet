@@ -16,4 +16,8 @@ import ./storage/word_list { max_words }
 import ./storage/word_set { HashKey, WordSet, has_no_repeats }
 
 // A table, a base, or a layer together with its base, would have more than 2^31 words.
-pub type Full = word_set.Full
+pub data Full {}
+
+pub Full is Shown {
+  fn text(self) -> LogLine { "there are no numbers left for another word" }
+}

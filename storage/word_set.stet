@@ -3,6 +3,7 @@
 import parallel
 import siphash
 import ./word_list { WordList, max_words }
+import ../interner { Full }  // If this private module declared it, no caller could export it.
 
 // The hash is keyed, so that whoever writes the input can't choose words that collide.
 pub type HashKey = [u8; 16]
@@ -25,13 +26,6 @@ pub type WordSet { pub readonly key: HashKey, words: WordList, slots: List<Slot>
   claim every index, word in @words.contents {
     any slot in @slots { slot.index == index and slot.hash == hash_of(@key, word) }
   }
-
-// There is no index left for a new word.
-pub data Full {}
-
-pub Full is Shown {
-  fn text(self) -> LogLine { "there are no numbers left for another word" }
-}
 
 pub fn WordSet.new(key: HashKey) -> WordSet {
   claim result.key == key, result.contents().size == 0
