@@ -7,7 +7,9 @@ pub type Base { lineage: Frozen<Lineage>, words: Frozen<WordSet> }
   claim @lineage.size() == @words.size()
   claim @lineage.is_hashed_from(@words.contents())
 
-// Turns the table into a base, in constant time. Its symbols stay valid there.
+// Turns the table into a base, where its symbols stay valid. It takes constant time, except inside
+// `tasks.isolated` or a pool's task. There it copies the table's index, in time that goes with the
+// number of words.
 pub fn Table.freeze(take self) -> Base {
   claim result.contents() == (old self).contents(), result.words.key == old @words.key
   claim every symbol: Symbol { result.has(symbol) == (old self).has(symbol) }

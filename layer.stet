@@ -84,7 +84,8 @@ pub SizeOutOfRange is Shown {
 }
 
 // Drops every word whose number is `size` or higher, in time that goes with those words. New words
-// take their numbers, and their old symbols are rejected from now on.
+// take their numbers, and their old symbols are rejected from now on. Inside `tasks.isolated` or a
+// pool's task, a cut near the end of a full chunk also copies that chunk, which is at most 64 KB.
 pub fn Layer.cut_back(edit self, size: Int) fails SizeOutOfRange {
   claim fails == not @base.size() <= size <= (old self).size()
   claim if fails or size == (old self).size() {
