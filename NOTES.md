@@ -1,7 +1,7 @@
 # Notes
 
 ## Open questions
-- **May a cut add to a saved layer's size?** It may, by up to 24 bytes, as a load does. The limit on saved bytes was set before there were cuts. A word that takes a freed number needs a new stamp, or the dropped word's symbol would read as it, and that stamp has to be saved. The alternative is a second version of the format, which could get a cut down to about 2 bytes, but which older programs couldn't load.
+None.
 
 ## Rules that must always hold
 1. My symbol always gives back the word that I interned. Once I've cut that word from a layer, the layer rejects the symbol, and never reads it as the word that takes its number.
@@ -31,6 +31,7 @@
 - The same base always saves to the same bytes, whatever order its layers were merged in, and whether or not it was loaded.
 - A layer can be cut back to any size from its base's to its own, even below the size at which it was loaded. Any other size fails, and changes nothing. A cut affects no other layer, earlier translation or saved bytes.
 - A cut needs no `Random`, and its time goes with the words that it drops, plus at most a copy of one chunk. One that drops nothing changes nothing.
+- A bare number is never checked, even after a cut has given it to another word.
 - The next new word after a cut takes the first freed number. A dropped word that's interned again is new: it's kept or temporary as then asked, and its old symbol stays rejected even if it gets its old number.
 - A layer and each of its loaded copies share the symbols from before the save, until a cut drops them, and reject each other's later ones. Keeping a temporary word in one doesn't affect the others.
 - For words under 64 KB, saved bytes take at most 6 bytes a word besides its own, 24 for each merge behind a base or each load or cut behind a layer, and 128 more. Cuts with no surviving word between them count as one. Saving and loading take time in proportion to the bytes, however large a layer's base is.
