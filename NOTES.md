@@ -18,6 +18,8 @@ None.
 12. When I cut a layer back, every word below the size that I give keeps its symbol, and stays kept or temporary as it was.
 13. A dropped word reaches a later merge's base only if I keep it again, or another merged layer keeps it.
 
+The rules that rest on stamps needn't hold against someone who uses my saved bytes to make stamps match. Rules 7 and 10 hold even then.
+
 ## Other rules
 - If a word is both temporary and kept, keeping wins, in one layer or across several, in either order.
 - A layer is merged into, or loaded onto, only its own base or a loaded copy of that. Even a later base refuses it.

@@ -83,7 +83,7 @@ A base, a layer or a symbol can be turned into bytes, and loaded in any process 
 
 Nothing that you save holds the hash key that words are found by, so its reader can't choose words that collide and slow you down.
 
-**Keep a saved base from anyone who mustn't read its words, or who might want one of your symbols read as the wrong word.** It holds the key that merges' stamps are hashed with. With that and a few billion hashes, whoever writes your input can find two sets of words whose merges into one base get the same stamp. Those two branches would then accept each other's symbols and layers. Saved layers and symbols don't hold that key. But all three hold stamps, so whoever has one can forge bytes that carry them. Only load bytes from jobs that you trust not to.
+**Keep a saved base from anyone who mustn't read its words, or who might want one of your symbols read as the wrong word.** It holds the key that merges' stamps are hashed with. With that, a minute's search on one core finds two words whose merges into one base get the same stamp. If the searcher also writes your input, those two branches accept each other's symbols and layers. Saved layers and symbols don't hold that key. But all three hold stamps, which anyone can copy into forged bytes, so the same trust goes for whoever sends you bytes to load.
 
 ```stet
 import local/interner { Base, Symbol, Table }
@@ -162,7 +162,7 @@ Two calls cost more inside `tasks.isolated` or a pool's task, where Stet copies 
 - The stamp of a table, or of a new or loaded layer, is 64 bits freshly drawn from `Random`, and freezing a table keeps it. A merged base's is a 64-bit hash of the old base's stamp and every new word.
 - A cut that drops a word changes the layer's stamp, and cuts don't repeat a stamp until there have been 2^64 of them.
 - Each table draws two separate 16-byte keys from `Random`: a hash key for finding words, and a stamp key for its merges' stamps. Its bases and layers keep both. A loaded base keeps the stamp key, and draws a new hash key.
-- No symbol, saved base or saved layer depends on a hash key. With any other, it would be just the same.
+- If a table, a base or a layer had any other hash key, it would have the same symbols and save the same bytes. That includes the bases that are frozen or merged from it.
 
 **Finishing**
 - Interning, cutting, merging, and writing or reading saved bytes always end, and the package doesn't panic, short of running out of memory.
