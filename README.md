@@ -127,7 +127,7 @@ Words sit end to end in 64 KB chunks, and each costs 19 to 30 bytes besides its 
 
 A cut takes about 130 ns for each short word that it drops, and keeps the room in the layer's index for later words. A layer remembers 16 bytes for each cut that counts above, and making, reading or translating one of its own symbols does a binary search of those. With a cut after each of a million words, reading them in a random order took 500 to 900 ns each, against 40 with no cuts.
 
-Two calls cost more inside `tasks.isolated` or a pool's task, where Stet copies whatever it freezes. Elsewhere, `freeze` takes constant time, about 2 µs. There it copies the table's index, which takes 30 to 40 ms for five million words. And cutting one word near the end of a full chunk copies that chunk, which takes 5 µs, against 0.1 µs elsewhere.
+Two calls cost more inside `tasks.isolated` or a pool's task, where Stet copies whatever it freezes. There `freeze` copies the table's index, which takes 30 to 40 ms for five million words. Anywhere else it takes constant time, about 2 µs. And in such a task, cutting one word near the end of a full chunk copies that chunk, which takes 5 µs, against 0.1 µs elsewhere.
 
 ## What's proved
 **Interning**
