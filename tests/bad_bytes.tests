@@ -1,6 +1,6 @@
 import crc
-import interner { Base, Damaged, Symbol, UnknownVersion, WrongKind }
-import ./helpers { base_of, merged_with, sample_layer }
+import interner { Base, Damaged, Symbol, UnknownVersion, WrongBase, WrongKind }
+import ./helpers { base_of, layer_of, merged_with, sample_layer }
 
 type Kind = base | layer
 
@@ -54,6 +54,18 @@ test "bytes with any one bit flipped are refused, and never as another base's la
       else => { expect load(kind, base, changed) fails Damaged {} }
     }
   }
+}
+
+test "loading checks the kind, then the version, then the checksum, and then a layer's base" {
+  base = base_of("let if")
+  var saved = layer_of(base_of("let if"), "width").save()
+  expect base.load_layer(saved) fails WrongBase {}
+  saved[saved.size - 1] ^= 1
+  expect base.load_layer(saved) fails Damaged {}
+  saved[4] = 2
+  expect base.load_layer(saved) fails UnknownVersion { version: 2 }
+  saved[0] = 0
+  expect base.load_layer(saved) fails WrongKind {}
 }
 
 test "one kind of thing isn't loaded as another" {

@@ -1,5 +1,5 @@
-import interner { Base, ForeignSymbol, Layer, SizeOutOfRange, Symbol }
-import ./helpers { base_of, layer_of, sample_layer, words_of }
+import interner { Base, ForeignSymbol, Layer, SizeOutOfRange, Symbol, UnknownNumber }
+import ./helpers { base_of, layer_of, merged_with, reloaded, sample_layer, words_of }
 
 const six_words: List<Text> = ["let", "if", "width", "tmp1", "height", "depth"]
 
@@ -139,4 +139,44 @@ test "a saved layer takes at most 24 more bytes for each run of cuts with no wor
     saved = layer.save()
     expect saved.size <= count * (word_size + 6 + 24) + 128 and not saved.contains("dropped")
   }
+}
+
+test "a cut that's out of range says which size was asked for" {
+  var layer = layer_of(base_of("let if"), "width")
+  size = each(4, 1, -1)
+  expect layer.cut_back(size) fails error
+    and "{error}" == "the layer can't be cut back to size {size}"
+  expect layer.size() == 3
+}
+
+test "a layer of a merged base can be cut, added to, saved, and merged into a loaded copy" {
+  base = merged_with(base_of("let if"), "width")
+  var layer = layer_of(base, "height")
+  _ = layer.intern_temporary("tmp1")
+  depth = layer.intern("depth")
+  expect layer.cut_back(2) fails SizeOutOfRange { size: 2 }
+  layer.cut_back(5)
+  area = layer.intern("area")
+  expect depth.number == 5 and area.number == 5
+
+  loaded = reloaded(base)
+  merged = loaded.merge([loaded.load_layer(layer.save())])
+  translation = merged.translations[0]
+  expect merged.base.size() == 5
+  expect List.filled_by(6, number => translation.translate_number(number)) == [0, 1, 2, 4, none, 3]
+  expect translation.translate_number(6) fails UnknownNumber { number: 6 }
+  expect translation.translate(area)?.number == 3
+  expect translation.translate(depth) fails ForeignSymbol { .. }
+}
+
+test "a loaded layer that's cut back to its base saves as a new one does" {
+  base = base_of("let if")
+  var original = base.new_layer()
+  width = original.intern("width")
+  _ = original.intern_temporary("tmp1")
+  var loaded = base.load_layer(original.save())
+  loaded.cut_back(2)
+  expect loaded.save() == base.new_layer().save()
+  expect loaded.text(width) fails ForeignSymbol { .. }
+  expect original.text(width) == "width"
 }

@@ -1,4 +1,4 @@
-import interner { ForeignLayer, ForeignSymbol, UnknownNumber }
+import interner { ForeignLayer, ForeignSymbol, NotText, UnknownNumber }
 import ./helpers { base_of, layer_of, words_of }
 
 test "new words follow the base's, in the order of their bytes" {
@@ -87,6 +87,15 @@ test "a layer of an unrelated, an earlier or a later base is refused" {
   expect base.merge([later.new_layer()]) fails ForeignLayer { index: 0 }
 }
 
+test "a refusal names the first foreign layer" {
+  (base, other) = (base_of("let if"), base_of("let if"))
+  var layers = [base, other, base, other].map(owner => owner.new_layer())
+  expect base.merge(layers) fails ForeignLayer { index: 1 }
+  layers.reverse()
+  expect base.merge(layers) fails ForeignLayer { index: 0 }
+  expect base.merge([layers.remove(3), layers.remove(1)]).base.size() == 2
+}
+
 test "a layer of an unrelated base is refused, though both bases are empty" {
   expect base_of("").merge([layer_of(base_of(""), "x")]) fails ForeignLayer { index: 0 }
 }
@@ -125,4 +134,21 @@ test "adding two words in one merge, and one in each of two, makes separate bran
   halfway = base.merge([layer_of(base, "a")]).base
   apart = halfway.merge([layer_of(halfway, "b")]).base
   expect together.word(try apart.find(each("a", "b"))) fails ForeignSymbol { .. }
+}
+
+test "a word that isn't text is merged, and an empty temporary one is left out" {
+  base = base_of("let if")
+  var layer = base.new_layer(), sibling = base.new_layer()
+  binary = layer.intern([0xff])
+  empty = layer.intern_temporary("")
+  expect binary.number == 2 and empty.number == 3
+  expect layer.text(binary) fails NotText { .. }
+  expect layer.text(empty) == ""
+  expect layer.text(sibling.intern([0xff])) fails ForeignSymbol { .. }
+
+  merged = base.merge([layer])
+  expect merged.translations[0].translate(empty) is none and merged.base.find("") is none
+  translated = try merged.translations[0].translate(binary)
+  expect translated.number == 2 and merged.base.word(translated) == [0xff]
+  expect merged.base.text(translated) fails NotText { .. }
 }
