@@ -4,7 +4,7 @@ part of interner
 
 // An interner that never changes. A copy shares all of its memory.
 pub type Base { lineage: Frozen<Lineage>, words: Frozen<WordSet> }
-  claim @lineage.size() == @words.size()
+  claim @lineage.size == @words.size()
   claim @lineage.is_hashed_from(@words.contents())
 
 // Turns the table into a base, where its symbols stay valid. It takes constant time, except inside
@@ -13,7 +13,7 @@ pub type Base { lineage: Frozen<Lineage>, words: Frozen<WordSet> }
 pub fn Table.freeze(take self) -> Base {
   claim result.contents() == (old self).contents(), result.words.key == old @words.key
   claim every symbol: Symbol { result.has(symbol) == (old self).has(symbol) }
-  claim result.lineage.latest.stamp == old @stamp  // A merge checks this, even with no symbols.
+  claim result.lineage.stamps.latest == old @stamp  // A merge checks this, even with no symbols.
   claim result.lineage.key == old @stamp_key
   claim identical(result.lineage.value, (old self).lineage())
 
@@ -22,7 +22,7 @@ pub fn Table.freeze(take self) -> Base {
 
 // Apart from the words, this is all that a saved base holds of its table.
 fn Table.lineage(self) -> Lineage {
-  Lineage { key: @stamp_key, earlier: [], latest: Generation { stamp: @stamp, end: @size() } }
+  Lineage { key: @stamp_key, stamps: Stamps.new(@stamp), size: @size() }
 }
 
 // Returns the number of distinct words.
@@ -46,7 +46,7 @@ pub fn Base.symbol_at(self, number: Int) -> Symbol? {
   claim (result is none) == not 0 <= number < @size()
   claim if result is some(symbol) { symbol.number == number }
 
-  if 0 <= number < @size() { @lineage.symbol(number) } else { none }
+  if 0 <= number < @size() { @lineage.stamps.symbol(number) } else { none }
 }
 
 // Whether the symbol stands for one of this base's words.

@@ -36,13 +36,16 @@ pub proof fn merge_leaves_out_dropped_words(
     merged.base.contents().has(word)
       == any other, layer in layers { other != job and layer.keeps(word) }
   }
+
+  cut_drops_later_words(whole, layers[job], layers[job].size(), symbol)
+  prove not whole.base.contents().has(word)
 }
 
 // A dropped symbol stays rejected through any later calls and loads, unless its stamp comes back.
 pub proof fn dropped_symbol_stays_rejected(states: [Layer], at: Size, symbol: Symbol) {
   require at < states.size, not states[0].has(symbol)
   require every j in 1..states.size {
-    states[j].follows(states[j - 1]) and states[j].stamp != symbol.stamp
+    states[j].follows(states[j - 1]) and states[j].stamps.latest != symbol.stamp
   }
 
   decreases at

@@ -8,7 +8,8 @@
 
 pub module
 
-part symbol, lineage, table, base, layer, merge, saving, laws, stamp_laws, saving_laws, cut_laws
+part symbol, stamps, lineage, table, base, layer, merge, saving
+part laws, stamp_laws, saving_laws, cut_laws
 
 must not panic
 

@@ -19,7 +19,7 @@ const sample_size = 129
 test "the stamps of tables and layers use all 64 bits" {
   base = Table.new().freeze()
   expect uses_all_64_bits(List.filled_by(sample_size, _ => Table.new().stamp.bits()))
-  expect uses_all_64_bits(List.filled_by(sample_size, _ => base.new_layer().stamp.bits()))
+  expect uses_all_64_bits(List.filled_by(sample_size, _ => base.new_layer().stamps.latest.bits()))
 }
 
 fn Symbol.with_stamp_bit_flipped(self, bit: Int) -> Symbol {
@@ -48,7 +48,7 @@ test "the stamps of merges use all 64 bits" {
   expect uses_all_64_bits(List.filled_by(sample_size, n => {
     var layer = base.new_layer()
     _ = layer.intern("{n}")
-    base.merge([layer]).base.lineage.latest.stamp.bits()
+    base.merge([layer]).base.lineage.stamps.latest.bits()
   }))
 }
 
@@ -73,7 +73,7 @@ test "stamp keys use all of their bits, and are unrelated to hash keys and stamp
     List.filled_by(sample_size, i => bits[i] ^ bases[i].words.key.load_le64(other_half))
   )
   expect uses_all_64_bits(
-    List.filled_by(sample_size, i => bits[i] ^ bases[i].lineage.latest.stamp.bits())
+    List.filled_by(sample_size, i => bits[i] ^ bases[i].lineage.stamps.latest.bits())
   )
 }
 
@@ -138,7 +138,7 @@ fn forge_base(words: Str, earlier_ends: [Size], end: Size) -> List<u8> {
 
 fn forge_layer(base: Base, words: Str, ends: [Size], flag_count: Size) -> List<u8> {
   forged = SavedLayer {
-    base: base.lineage.latest,
+    base: base.lineage.latest(),
     generations: ends.map(generation_ending_at),
     words: words.bytes.words().list(),
     is_kept: List.filled(flag_count, true),

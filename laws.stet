@@ -28,13 +28,13 @@ pub proof fn table_rejects_strangers(names: Table, symbol: Symbol) {
 
 // A layer rejects any symbol that wasn't stamped by it or by one of its ancestors.
 pub proof fn layer_rejects_strangers(layer: Layer, symbol: Symbol) {
-  require not layer.has_stamp(symbol.stamp), not layer.base.lineage.has_stamp(symbol.stamp)
+  require not layer.stamps.has(symbol.stamp), not layer.base.lineage.stamps.has(symbol.stamp)
 
   claim not layer.has(symbol)
 }
 
 pub proof fn base_rejects_strangers(base: Base, symbol: Symbol) {
-  require not base.lineage.has_stamp(symbol.stamp)
+  require not base.lineage.stamps.has(symbol.stamp)
 
   claim not base.has(symbol)
 }
@@ -42,7 +42,7 @@ pub proof fn base_rejects_strangers(base: Base, symbol: Symbol) {
 // Two layers that were started separately on one base have only its symbols in common.
 pub proof fn siblings_share_only_the_base(ours: Layer, theirs: Layer, symbol: Symbol) {
   require ours.base.is_same_as(theirs.base)
-  require every stamp: Stamp { not (ours.has_stamp(stamp) and theirs.has_stamp(stamp)) }
+  require every stamp: Stamp { not (ours.stamps.has(stamp) and theirs.stamps.has(stamp)) }
 
   claim (ours.has(symbol) and theirs.has(symbol)) == ours.base.has(symbol)
 }
@@ -72,7 +72,7 @@ pub proof fn merge_stamps_with_all_its_words(base: Base, layers: [Layer], symbol
 
   claim if base.merge(layers) returns merged and merged.base.has(symbol) {
     added = merged.base.contents()[base.size()..]
-    symbol.stamp.bits() == digest_of(base.lineage.key, base.lineage.latest.stamp, added)
+    symbol.stamp.bits() == digest_of(base.lineage.key, base.lineage.stamps.latest, added)
   }
 }
 
@@ -84,7 +84,7 @@ pub proof fn branches_share_only_the_base(
   symbol: Symbol,
 ) {
   claim if base.merge(ours) returns left and base.merge(theirs) returns right {
-    if left.base.lineage.latest.stamp != right.base.lineage.latest.stamp {
+    if left.base.lineage.stamps.latest != right.base.lineage.stamps.latest {
       (left.base.has(symbol) and right.base.has(symbol)) == base.has(symbol)
     }
   }
@@ -164,12 +164,4 @@ pub proof fn translation_rejects_strangers(base: Base, layers: [Layer], job: Siz
   claim if base.merge(layers) returns merged {
     if merged.translations[job].translate(symbol) returns _ { layers[job].has(symbol) }
   }
-}
-
-spec fn Lineage.has_stamp(self, stamp: Stamp) -> Bool {
-  @latest.stamp == stamp or any generation in @earlier { generation.stamp == stamp }
-}
-
-spec fn Layer.has_stamp(self, stamp: Stamp) -> Bool {
-  @stamp == stamp or any generation in @inherited { generation.stamp == stamp }
 }

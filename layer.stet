@@ -6,9 +6,8 @@ part of interner
 // since the two copies could then give the same symbol to different words.
 pub unique type Layer {
   base: Base,
-  // The numbers from before a load or a cut keep their stamps. Only later ones get `stamp`.
-  inherited: List<Generation>,
-  stamp: Stamp,
+  // These are for the layer's own numbers. The base has the stamps of the rest.
+  stamps: Stamps,
   own_words: WordSet,
   // For each of `own_words`, this is false if it has only been interned as temporary.
   is_kept: List<Bool>,
@@ -16,26 +15,23 @@ pub unique type Layer {
   claim @own_words.key == @base.words.key
   claim @is_kept.size == @own_words.size(), @base.size() + @own_words.size() <= max_words
   claim every word in @own_words.contents() { not @base.contents().has(word) }
-  claim every j, generation in @inherited {
-    generation.end <= @base.size() + @own_words.size()
-      and every i in 0..j { @inherited[i].end <= generation.end }
-  }
+  claim are_in_order(@stamps.earlier, @base.size() + @own_words.size())
   claim every method { identical(@base, old @base) and @follows(old self) }
-  claim every method except [cut_back] { @stamp == old @stamp and @inherited == old @inherited }
+  claim every method except [cut_back] { @stamps == old @stamps }
   claim every method except [cut_back] { @continues(old self) }
 
 // Starts a layer, in constant time. Neither the base nor any other layer sees what it adds.
 pub fn Base.new_layer(self) -> Layer uses Random {
   claim identical(result.base, self), result.size() == @size()
-  claim last Stamp.random returned drawn and result.stamp == drawn
-  claim result.inherited.is_empty()
+  claim last Stamp.random returned drawn and result.stamps.latest == drawn
+  claim result.stamps.earlier.is_empty()
   claim every symbol: Symbol {
     if @has(symbol) { result.word(symbol) == @word(symbol) }
   }
 
   // With the base's key, one hash of a word serves to search both.
   own_words = WordSet.new(@words.key)
-  Layer { base: self, inherited: [], stamp: Stamp.random(), own_words, is_kept: [] }
+  Layer { base: self, stamps: Stamps.new(Stamp.random()), own_words, is_kept: [] }
 }
 
 // Returns the word's symbol, which is the base's if the base has the word. A merge will keep it.
@@ -64,16 +60,10 @@ pub fn Layer.intern_temporary(edit self, word: [u8]) -> Symbol fails Full {
 
 fn Layer.add(edit self, word: [u8], keep: Bool) -> Symbol fails Full {
   hash = @own_words.hash(word)
-  if @base.words.find(word, hash) is some(number) { return @base.lineage.symbol(number) }
+  if @base.words.find(word, hash) is some(number) { return @base.lineage.stamps.symbol(number) }
   index = @own_words.add(word, hash, limit: max_words - @base.size())
   if index == @is_kept.size { @is_kept.push(keep) } else if keep { @is_kept[index] = true }
-  @own_symbol(@base.size() + index)
-}
-
-fn Layer.own_symbol(self, number: Int) -> Symbol {
-  require 0 <= number < max_words
-
-  stamp_of(number, @inherited, @stamp).symbol(number)
+  @stamps.symbol(@base.size() + index)
 }
 
 // A layer can't be cut back to this size, which is below its base's or above its own.
@@ -91,7 +81,7 @@ pub fn Layer.cut_back(edit self, size: Int) fails SizeOutOfRange {
   claim if fails or size == (old self).size() {
     identical(self, old self)
   } else {
-    @stamp == (old @stamp).after_cut()
+    @stamps.latest == (old @stamps.latest).after_cut()
   }
 
   claim if succeeds { @is_cut_from(old self, size) }
@@ -99,23 +89,7 @@ pub fn Layer.cut_back(edit self, size: Int) fails SizeOutOfRange {
 
   if not @base.size() <= size <= @size() { fail SizeOutOfRange { size } }
   if size == @size() { return }
-
-  // The generation that gave out the last remaining number now ends there.
-  var last_stamp = @stamp
-  while @inherited.last() is some(generation) and generation.end >= size {
-    decreases @inherited.size
-    invariant @inherited.is_prefix_of(old @inherited)
-    invariant every gone in (old @inherited)[@inherited.size..] { gone.end >= size }
-    invariant last_stamp == ((old @inherited).get(@inherited.size)?.stamp else @stamp)
-
-    last_stamp = generation.stamp
-    @inherited.pop()
-  }
-
-  if size > @base.size() { @inherited.push(Generation { stamp: last_stamp, end: size }) }
-
-  // With the old stamp, a dropped word's symbol would be read as the word that takes its number.
-  @stamp = @stamp.after_cut()
+  @stamps.cut_back(start: @base.size(), end: size)
   @own_words.truncate(size - @base.size())
   @is_kept.truncate(size - @base.size())
 }
@@ -144,7 +118,7 @@ pub fn Layer.symbol_at(self, number: Int) -> Symbol? {
   claim (result is none) == not 0 <= number < @size()
   claim if result is some(symbol) { symbol.number == number }
 
-  if @base.size() <= number < @size() { @own_symbol(number) } else { @base.symbol_at(number) }
+  if @base.size() <= number < @size() { @stamps.symbol(number) } else { @base.symbol_at(number) }
 }
 
 // Whether the symbol belongs to this layer or to its base.
@@ -183,7 +157,7 @@ pub spec fn Layer.continues(self, earlier: Layer) -> Bool {
     if earlier.has(symbol) {
       @has(symbol) and @word(symbol) == earlier.word(symbol)
     } else {
-      not @has(symbol) or symbol.stamp == @stamp
+      not @has(symbol) or symbol.stamp == @stamps.latest
     }
   }
 }
@@ -195,7 +169,7 @@ pub spec fn Layer.follows(self, earlier: Layer) -> Bool {
       if earlier.has(symbol) {
         @word(symbol) == earlier.word(symbol)
       } else {
-        symbol.stamp == @stamp
+        symbol.stamp == @stamps.latest
       }
     }
   }

@@ -3,59 +3,28 @@
 
 part of interner
 
-// The numbers that one table, merge or layer gave out. They follow the previous generation's.
-type Generation { stamp: Stamp, end: Size }
-
 // `key` is the first table's stamp key, which every merge's stamp is hashed with. It's saved, so no
 // word may be found by it.
-type Lineage { key: HashKey, earlier: List<Generation>, latest: Generation }
-  claim @latest.end <= max_words
-  claim every j, generation in @earlier {
-    generation.end <= @latest.end and every i in 0..j { @earlier[i].end <= generation.end }
-  }
+type Lineage { key: HashKey, stamps: Stamps, size: Size }
+  claim @size <= max_words, are_in_order(@stamps.earlier, @size)
 
-fn Lineage.size(self) -> Size { @latest.end }
-
-// The table's generation is 0, and the latest is `@earlier.size`.
+// The table's generation is 0, and the latest is `@merge_count()`.
 fn Lineage.generation(self, at: Size) -> Generation {
-  require at <= @earlier.size
+  require at <= @merge_count()
 
-  if at < @earlier.size { @earlier[at] } else { @latest }
+  if at < @merge_count() { @stamps.earlier[at] } else { @latest() }
 }
 
-fn Lineage.followed_by(self, latest: Generation) -> Lineage {
-  proved require @size() <= latest.end <= max_words
+fn Lineage.merge_count(self) -> Size { @stamps.earlier.size }
 
-  Lineage { key: @key, earlier: (copy @earlier) + [@latest], latest }
-}
+fn Lineage.latest(self) -> Generation { Generation { stamp: @stamps.latest, end: @size } }
 
-fn Lineage.symbol(self, number: Int) -> Symbol {
-  require 0 <= number < @size()
+fn Lineage.followed_by(self, next: Generation) -> Lineage {
+  proved require @size <= next.end <= max_words
 
-  stamp_of(number, @earlier, @latest.stamp).symbol(number)
+  Lineage { key: @key, stamps: @stamps.followed_by(@size, next.stamp), size: next.end }
 }
 
 fn Lineage.has(self, symbol: Symbol) -> Bool {
-  symbol.number < @size() and @symbol(symbol.number) == symbol
-}
-
-// Returns the stamp of the generation that gave out this number, or `latest` if none of these did.
-fn stamp_of(number: Int, earlier: [Generation], latest: Stamp) -> Stamp {
-  at = earlier.partition_point(generation => generation.end <= number)
-  if at < earlier.size { earlier[at].stamp } else { latest }
-}
-
-// Whether no generation ends before the one before it, or after `size`.
-fn are_in_order(generations: [Generation], size: Size) -> Bool {
-  claim result == every j, generation in generations {
-    generation.end <= size and every i in 0..j { generations[i].end <= generation.end }
-  }
-
-  var end = 0
-  for generation in generations {
-    if not end <= generation.end <= size { return false }
-    end = generation.end
-  }
-
-  true
+  symbol.number < @size and @stamps.symbol(symbol.number) == symbol
 }

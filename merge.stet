@@ -43,7 +43,7 @@ pub fn Base.merge(self, layers: [Layer]) -> Merged fails ForeignLayer | Full {
   // No layer is merged whose base has another stamp or size, and a refusal names the culprit.
   claim if succeeds {
     every layer in layers {
-      layer.base.lineage.latest.stamp == @lineage.latest.stamp and layer.base.size() == @size()
+      layer.base.lineage.stamps.latest == @lineage.stamps.latest and layer.base.size() == @size()
     }
   }
 
@@ -64,7 +64,7 @@ pub fn Base.merge(self, layers: [Layer]) -> Merged fails ForeignLayer | Full {
   // Even a layer of an earlier base is refused. Otherwise jobs could be merged as they finish, and
   // the numbering would depend on which came first. A generation's stamp is hashed from the one
   // before it, so the latest stands for the whole history, which is too long to compare each time.
-  if layers.find_where(layer => layer.base.lineage.latest != @lineage.latest) is some(index) {
+  if layers.find_where(layer => layer.base.lineage.latest() != @lineage.latest()) is some(index) {
     fail ForeignLayer { index }
   }
 
@@ -124,7 +124,7 @@ fn Base.extended(self, additions: [[u8]]) -> Base fails Full {
   if additions.is_empty() { return self }
   var words = copy @words.value
   words.add_all(additions)
-  stamp = next_stamp(@lineage.key, @lineage.latest, words, words.size())
+  stamp = next_stamp(@lineage.key, @lineage.latest(), words, words.size())
   generation = Generation { stamp, end: words.size() }
   lineage = @lineage.followed_by(generation)
   proof stays_hashed(self, lineage, words.contents())
@@ -148,12 +148,7 @@ fn next_stamp(key: HashKey, parent: Generation, words: WordSet, end: Size) -> St
 
 // Turns one layer's symbols into those of the base that it was merged into. It holds no words, so
 // keeping it doesn't keep the layer or the old base in memory.
-pub type Translation {
-  lineage: Frozen<Lineage>,
-  inherited: List<Generation>,
-  layer_stamp: Stamp,
-  new_symbols: List<Symbol?>,
-}
+pub type Translation { lineage: Frozen<Lineage>, layer_stamps: Stamps, new_symbols: List<Symbol?> }
 
 fn Layer.translation_to(self, merged: Base) -> Translation {
   // A temporary word gets no symbol even if another layer kept it, so that a job which holds on to
@@ -162,7 +157,7 @@ fn Layer.translation_to(self, merged: Base) -> Translation {
     if @is_kept[index] { merged.find(@own_words.word(index)) } else { none }
   })
 
-  Translation { lineage: @base.lineage, inherited: @inherited, layer_stamp: @stamp, new_symbols }
+  Translation { lineage: @base.lineage, layer_stamps: @stamps, new_symbols }
 }
 
 // Returns the new base's symbol for the same word. A base symbol translates to itself, and a word
@@ -170,8 +165,8 @@ fn Layer.translation_to(self, merged: Base) -> Translation {
 // it was merged.
 pub fn Translation.translate(self, symbol: Symbol) -> Symbol? fails ForeignSymbol {
   if @lineage.has(symbol) { return symbol }
-  index = symbol.number - @lineage.size()
-  stamp = stamp_of(symbol.number, @inherited, @layer_stamp)
+  index = symbol.number - @lineage.size
+  stamp = @layer_stamps.stamp_of(symbol.number)
   if symbol.stamp != stamp or not 0 <= index < @new_symbols.size { fail ForeignSymbol { symbol } }
 
   @new_symbols[index]
@@ -188,15 +183,11 @@ pub UnknownNumber is Shown {
 // temporary word's number, and can't tell whether a number in range came from another layer.
 pub fn Translation.translate_number(self, number: Int) -> u32? fails UnknownNumber {
   if not 0 <= number < @size() { fail UnknownNumber { number } }
-  if number < @lineage.size() {
-    u32(number)
-  } else {
-    @new_symbols[number - @lineage.size()]?.number
-  }
+  if number < @lineage.size { u32(number) } else { @new_symbols[number - @lineage.size]?.number }
 }
 
 // Returns the size that the layer had when it was merged.
-pub fn Translation.size(self) -> Int { @lineage.size() + @new_symbols.size }
+pub fn Translation.size(self) -> Int { @lineage.size + @new_symbols.size }
 
 // Each of the older base's symbols is valid here too, with the same number and the same word.
 pub spec fn Base.extends(self, older: Base) -> Bool {

@@ -82,8 +82,14 @@ pub fn Base.save(self) -> List<u8> {
   claim @saves_as(result)
   claim terminates
 
-  Lineage { key, earlier, latest } = @lineage.value
-  wrap(base_tag, SavedBase { key, earlier, latest, words: @words.list() })
+  body = SavedBase {
+    key: @lineage.key,
+    earlier: @lineage.stamps.earlier,
+    latest: @lineage.latest(),
+    words: @words.list(),
+  }
+
+  wrap(base_tag, body)
 }
 
 // Returns the base that was saved, which accepts and rejects the same symbols and layers.
@@ -112,22 +118,21 @@ fn Base.decode(saved: [u8], index_key: HashKey) -> Base fails WrongKind | Unknow
 
   body = bytes.try_decode<SavedBase>(body_of(saved, base_tag)) else fail Damaged {}
   words = indexed(body.words, index_key)
-  if body.latest.end != words.size() or not are_in_order(body.earlier, words.size()) {
-    fail Damaged {}
-  }
-
-  lineage = Lineage { key: body.key, earlier: body.earlier, latest: body.latest }
+  if body.latest.end != words.size() { fail Damaged {} }
+  check_order(body.earlier, words.size())
+  stamps = Stamps { earlier: body.earlier, latest: body.latest.stamp }
+  lineage = Lineage { key: body.key, stamps, size: words.size() }
   if not lineage.has_right_stamps(words) { fail Damaged {} }
   Base { lineage: Frozen.of(lineage), words: Frozen.of(words) }
 }
 
 // A merge takes a base's latest stamp to stand for its whole history, so a loaded base's has to.
 fn Lineage.has_right_stamps(self, words: WordSet) -> Bool {
-  proved require @size() == words.size()
+  proved require @size == words.size()
 
   claim result == @is_hashed_from(words.contents())
 
-  for at, parent in @earlier {
+  for at, parent in @stamps.earlier {
     invariant every done in 0..=at {
       @generation(done).stamp.bits() == @due_stamp(done, words.contents())
     }
@@ -150,6 +155,16 @@ fn indexed(words: [[u8]], key: HashKey) -> WordSet fails Damaged {
   set
 }
 
+fn check_order(generations: [Generation], size: Size) fails Damaged {
+  claim succeeds == are_in_order(generations, size)
+
+  var end = 0
+  for generation in generations {
+    if not end <= generation.end <= size { fail Damaged {} }
+    end = generation.end
+  }
+}
+
 // ## Layers
 
 data SavedLayer is Bytes {
@@ -166,7 +181,7 @@ pub fn Layer.save(self) -> List<u8> {
   claim terminates
 
   body = SavedLayer {
-    base: @base.lineage.latest,
+    base: @base.lineage.latest(),
     generations: @generations(),
     words: @own_words.list(),
     is_kept: copy @is_kept,
@@ -175,16 +190,10 @@ pub fn Layer.save(self) -> List<u8> {
   wrap(layer_tag, body)
 }
 
-// A stamp that's on no symbol is left out, so that retrying a job doesn't make its layer grow.
 fn Layer.generations(self) -> List<Generation> {
   claim @is_stamped_by(result)
 
-  var generations = copy @inherited
-  if @size() > (generations.last()?.end else @base.size()) {
-    generations.push(Generation { stamp: @stamp, end: @size() })
-  }
-
-  generations
+  @stamps.generations(start: @base.size(), end: @size())
 }
 
 // Returns a layer of this base that has the saved one's symbols and temporary words. It gets a new
@@ -198,11 +207,15 @@ pub fn Base.load_layer(self, saved: [u8]) -> Layer
   }
 
   claim every layer: Layer {
-    if layer.saves_as(saved) and layer.base.lineage.latest != @lineage.latest { fails WrongBase {} }
+    if layer.saves_as(saved) and layer.base.lineage.latest() != @lineage.latest() {
+      fails WrongBase {}
+    }
   }
 
   claim if succeeds { is_intact(saved, layer_tag) and identical(result.base, self) }
-  claim if succeeds { last Stamp.random returned drawn and result.stamp == drawn }
+  claim if succeeds {
+    last Stamp.random returned drawn and result.stamps.latest == drawn
+  }
 
   @decode_layer(saved, Stamp.random())
 }
@@ -218,13 +231,14 @@ fn Base.decode_layer(self, saved: [u8], stamp: Stamp) -> Layer
   claim terminates
 
   body = bytes.try_decode<SavedLayer>(body_of(saved, layer_tag)) else fail Damaged {}
-  if body.base != @lineage.latest { fail WrongBase {} }
+  if body.base != @lineage.latest() { fail WrongBase {} }
   if body.words.any(word => @find(word) is not none) { fail Damaged {} }
   size = @size() + body.words.size
   if size > max_words or body.is_kept.size != body.words.size { fail Damaged {} }
-  if not are_in_order(body.generations, size) { fail Damaged {} }
+  check_order(body.generations, size)
   own_words = indexed(body.words, @words.key)
-  Layer { base: self, inherited: body.generations, stamp, own_words, is_kept: body.is_kept }
+  stamps = Stamps { earlier: body.generations, latest: stamp }
+  Layer { base: self, stamps, own_words, is_kept: body.is_kept }
 }
 
 // ## The envelope

@@ -76,7 +76,9 @@ pub proof fn layer_hides_its_hash_key(ours: Layer, theirs: Layer, number: Int) {
 
 // A layer still continues the one that it was loaded from, whatever it has interned since.
 pub proof fn interning_still_continues(saved: Layer, loaded: Layer, later: Layer) {
-  require loaded.continues(saved), later.continues(loaded), later.stamp == loaded.stamp
+  require loaded.continues(saved),
+    later.continues(loaded),
+    later.stamps.latest == loaded.stamps.latest
 
   claim later.continues(saved)
 }
@@ -88,7 +90,7 @@ pub proof fn retries_share_only_the_saved(
   theirs: Layer,
   symbol: Symbol,
 ) {
-  require ours.continues(saved), theirs.continues(saved), ours.stamp != theirs.stamp
+  require ours.continues(saved), theirs.continues(saved), ours.stamps.latest != theirs.stamps.latest
 
   claim (ours.has(symbol) and theirs.has(symbol)) == saved.has(symbol)
 }
@@ -114,7 +116,7 @@ proof fn traces_back(states: [Layer], at: Size, symbol: Symbol) {
       states[at].word(symbol) == states[0].word(symbol)
     } else {
       any origin in states {
-        origin.stamp == symbol.stamp
+        origin.stamps.latest == symbol.stamp
           and origin.has(symbol)
           and origin.word(symbol) == states[at].word(symbol)
       }
@@ -134,10 +136,10 @@ pub spec fn is_history(states: [Layer]) -> Bool {
   every j in 1..states.size {
     (any i in 0..j { states[j].follows(states[i]) })
       and (every i in 0..j {
-        if states[i].stamp == states[j].stamp { states[j].continues(states[i]) }
+        if states[i].stamps.latest == states[j].stamps.latest { states[j].continues(states[i]) }
       })
       and every symbol: Symbol {
-        if states[0].has(symbol) and symbol.stamp == states[j].stamp {
+        if states[0].has(symbol) and symbol.stamp == states[j].stamps.latest {
           states[j].has(symbol) and states[j].word(symbol) == states[0].word(symbol)
         }
       }
@@ -149,7 +151,7 @@ pub spec fn Layer.is_copy_of(self, other: Layer) -> Bool {
   @base.is_same_as(other.base)
     and @own_words.contents() == other.own_words.contents()
     and @is_kept == other.is_kept
-    and other.is_stamped_by(@inherited)
+    and other.is_stamped_by(@stamps.earlier)
 }
 
 // ## What saved bytes hold
@@ -158,8 +160,8 @@ pub spec fn Base.saves_as(self, saved: [u8]) -> Bool {
   is_intact(saved, base_tag) and any body: SavedBase {
     has_body(saved, body)
       and body.key == @lineage.key
-      and body.earlier == @lineage.earlier
-      and body.latest == @lineage.latest
+      and body.earlier == @lineage.stamps.earlier
+      and body.latest == @lineage.latest()
       and body.words == @contents()
   }
 }
@@ -167,7 +169,7 @@ pub spec fn Base.saves_as(self, saved: [u8]) -> Bool {
 pub spec fn Layer.saves_as(self, saved: [u8]) -> Bool {
   is_intact(saved, layer_tag) and any body: SavedLayer {
     has_body(saved, body)
-      and body.base == @base.lineage.latest
+      and body.base == @base.lineage.latest()
       and @is_stamped_by(body.generations)
       and body.words == @own_words.contents()
       and body.is_kept == @is_kept
@@ -176,13 +178,9 @@ pub spec fn Layer.saves_as(self, saved: [u8]) -> Bool {
 
 // These generations give each of the layer's own numbers its stamp, and cover no later number.
 spec fn Layer.is_stamped_by(self, generations: [Generation]) -> Bool {
-  is_ordered = every j, generation in generations {
-    generation.end <= @size() and every i in 0..j { generations[i].end <= generation.end }
-  }
-
-  is_ordered and every number in @base.size()..@size() {
+  are_in_order(generations, @size()) and every number in @base.size()..@size() {
     generations.first_where(generation => number < generation.end)?.stamp
-      == @own_symbol(number).stamp
+      == @stamps.symbol(number).stamp
   }
 }
 

@@ -7,8 +7,8 @@ part of interner
 pub spec fn no_stamps_clash(ours: Base, theirs: Base) -> Bool {
   opaque
 
-  every i in 0..=ours.lineage.earlier.size {
-    every j in 0..=theirs.lineage.earlier.size {
+  every i in 0..=ours.lineage.merge_count() {
+    every j in 0..=theirs.lineage.merge_count() {
       if ours.lineage.due_stamp(i, ours.contents())
           == theirs.lineage.due_stamp(j, theirs.contents()) {
         ours.lineage.origin(i, ours.contents()) == theirs.lineage.origin(j, theirs.contents())
@@ -18,18 +18,18 @@ pub spec fn no_stamps_clash(ours: Base, theirs: Base) -> Bool {
 }
 
 pub proof fn latest_stamp_identifies_a_base(ours: Base, theirs: Base) {
-  require no_stamps_clash(ours, theirs), ours.lineage.latest.stamp == theirs.lineage.latest.stamp
+  require no_stamps_clash(ours, theirs), ours.lineage.stamps.latest == theirs.lineage.stamps.latest
 
   claim ours.is_same_as(theirs)
 
-  one_stamp_has_one_past(ours, theirs, ours.lineage.earlier.size, theirs.lineage.earlier.size)
+  one_stamp_has_one_past(ours, theirs, ours.lineage.merge_count(), theirs.lineage.merge_count())
 }
 
 // Equal stamps have one origin, so their parents' stamps are equal too, and so on back to the
 // table.
 proof fn one_stamp_has_one_past(ours: Base, theirs: Base, i: Size, j: Size) {
   require no_stamps_clash(ours, theirs)
-  require i <= ours.lineage.earlier.size, j <= theirs.lineage.earlier.size
+  require i <= ours.lineage.merge_count(), j <= theirs.lineage.merge_count()
   require ours.lineage.generation(i).stamp == theirs.lineage.generation(j).stamp
   decreases i
 
@@ -45,14 +45,15 @@ proof fn one_stamp_has_one_past(ours: Base, theirs: Base, i: Size, j: Size) {
 
 // A merge leaves the origins of the earlier generations alone.
 proof fn stays_hashed(base: Base, next: Lineage, words: [List<u8>]) {
-  require base.contents().is_prefix_of(words), next.size() == words.size
-  require next.key == base.lineage.key, next.earlier == base.lineage.earlier + [base.lineage.latest]
-  require next.latest.stamp.bits()
-    == digest_of(next.key, base.lineage.latest.stamp, words[base.size()..])
+  require base.contents().is_prefix_of(words), next.size == words.size
+  require next.key == base.lineage.key,
+    next.stamps.earlier == base.lineage.stamps.earlier + [base.lineage.latest()]
+  require next.stamps.latest.bits()
+    == digest_of(next.key, base.lineage.stamps.latest, words[base.size()..])
 
   claim next.is_hashed_from(words)
 
-  prove every at in 0..next.earlier.size {
+  prove every at in 0..next.merge_count() {
     next.generation(at) == base.lineage.generation(at)
       and next.origin(at, words) == base.lineage.origin(at, base.contents())
   }
@@ -62,20 +63,20 @@ proof fn stays_hashed(base: Base, next: Lineage, words: [List<u8>]) {
 spec data Origin { key: HashKey, parent: Stamp?, added: List<List<u8>> }
 
 spec fn Lineage.origin(self, at: Size, words: [List<u8>]) -> Origin {
-  require at <= @earlier.size, @size() == words.size
+  require at <= @merge_count(), @size == words.size
 
   end = @generation(at).end
   if at == 0 {
     return Origin { key: @key, parent: none, added: words[..end] }
   }
 
-  parent = @earlier[at - 1]
+  parent = @stamps.earlier[at - 1]
   Origin { key: @key, parent: parent.stamp, added: words[parent.end..end] }
 }
 
 // A table's stamp is whatever it drew, and a merge's is the hash of its origin.
 spec fn Lineage.due_stamp(self, at: Size, words: [List<u8>]) -> u64 {
-  require at <= @earlier.size, @size() == words.size
+  require at <= @merge_count(), @size == words.size
 
   origin = @origin(at, words)
   parent = origin.parent else return @generation(0).stamp.bits()
@@ -86,6 +87,6 @@ spec fn Lineage.due_stamp(self, at: Size, words: [List<u8>]) -> u64 {
 spec fn Lineage.is_hashed_from(self, words: [List<u8>]) -> Bool {
   opaque
 
-  @size() == words.size
-    and every at in 0..=@earlier.size { @generation(at).stamp.bits() == @due_stamp(at, words) }
+  @size == words.size
+    and every at in 0..=@merge_count() { @generation(at).stamp.bits() == @due_stamp(at, words) }
 }
