@@ -11,10 +11,10 @@ pub type Base { lineage: Frozen<Lineage>, words: Frozen<WordSet> }
 // `tasks.isolated` or a pool's task. There it copies the table's index, in time that goes with the
 // number of words.
 pub fn Table.freeze(take self) -> Base {
-  claim result.contents() == (old self).contents(), result.words.key == old @words.key
+  claim result.contents() == (old self).contents(), result.words.hash_key == old @words.hash_key
   claim every symbol: Symbol { result.has(symbol) == (old self).has(symbol) }
   claim result.lineage.stamps.latest == old @stamp  // A merge checks this, even with no symbols.
-  claim result.lineage.key == old @stamp_key
+  claim result.lineage.stamp_key == old @stamp_key
   claim identical(result.lineage.value, (old self).lineage())
 
   Base { lineage: Frozen.of(@lineage()), words: Frozen.of(@words) }
@@ -22,7 +22,7 @@ pub fn Table.freeze(take self) -> Base {
 
 // Apart from the words, this is all that a saved base holds of its table.
 fn Table.lineage(self) -> Lineage {
-  Lineage { key: @stamp_key, stamps: Stamps.new(@stamp), size: @size() }
+  Lineage { stamp_key: @stamp_key, stamps: Stamps.new(@stamp), size: @size() }
 }
 
 // Returns the number of distinct words.

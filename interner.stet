@@ -8,7 +8,7 @@
 
 pub module
 
-part symbol, stamps, lineage, table, base, layer, merge, saving
+part symbol, keys, stamps, lineage, table, base, layer, merge, saving
 part laws, stamp_laws, saving_laws, cut_laws
 
 must not panic

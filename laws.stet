@@ -72,7 +72,7 @@ pub proof fn merge_stamps_with_all_its_words(base: Base, layers: [Layer], symbol
 
   claim if base.merge(layers) returns merged and merged.base.has(symbol) {
     added = merged.base.contents()[base.size()..]
-    symbol.stamp.bits() == digest_of(base.lineage.key, base.lineage.stamps.latest, added)
+    symbol.stamp.bits() == digest_of(base.lineage.stamp_key, base.lineage.stamps.latest, added)
   }
 }
 

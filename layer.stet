@@ -12,7 +12,7 @@ pub unique type Layer {
   // For each of `own_words`, this is false if it has only been interned as temporary.
   is_kept: List<Bool>,
 }
-  claim @own_words.key == @base.words.key
+  claim @own_words.hash_key == @base.words.hash_key
   claim @is_kept.size == @own_words.size(), @base.size() + @own_words.size() <= max_words
   claim every word in @own_words.contents() { not @base.contents().has(word) }
   claim are_in_order(@stamps.earlier, @base.size() + @own_words.size())
@@ -29,8 +29,8 @@ pub fn Base.new_layer(self) -> Layer uses Random {
     if @has(symbol) { result.word(symbol) == @word(symbol) }
   }
 
-  // With the base's key, one hash of a word serves to search both.
-  own_words = WordSet.new(@words.key)
+  // With the base's hash key, one hash of a word serves to search both.
+  own_words = WordSet.new(@words.hash_key)
   Layer { base: self, stamps: Stamps.new(Stamp.random()), own_words, is_kept: [] }
 }
 

@@ -3,9 +3,7 @@
 
 part of interner
 
-// `key` is the first table's stamp key, which every merge's stamp is hashed with. It's saved, so no
-// word may be found by it.
-type Lineage { key: HashKey, stamps: Stamps, size: Size }
+type Lineage { stamp_key: StampKey, stamps: Stamps, size: Size }
   claim @size <= max_words, are_in_order(@stamps.earlier, @size)
 
 // The table's generation is 0, and the latest is `@merge_count()`.
@@ -22,7 +20,7 @@ fn Lineage.latest(self) -> Generation { Generation { stamp: @stamps.latest, end:
 fn Lineage.followed_by(self, next: Generation) -> Lineage {
   proved require @size <= next.end <= max_words
 
-  Lineage { key: @key, stamps: @stamps.followed_by(@size, next.stamp), size: next.end }
+  Lineage { stamp_key: @stamp_key, stamps: @stamps.followed_by(@size, next.stamp), size: next.end }
 }
 
 fn Lineage.has(self, symbol: Symbol) -> Bool {

@@ -37,7 +37,8 @@ pub fn Base.merge(self, layers: [Layer]) -> Merged fails ForeignLayer | Full {
   }
 
   claim if succeeds {
-    result.base.words.key == @words.key and result.base.lineage.key == @lineage.key
+    result.base.words.hash_key == @words.hash_key
+      and result.base.lineage.stamp_key == @lineage.stamp_key
   }
 
   // No layer is merged whose base has another stamp or size, and a refusal names the culprit.
@@ -124,7 +125,7 @@ fn Base.extended(self, additions: [[u8]]) -> Base fails Full {
   if additions.is_empty() { return self }
   var words = copy @words.value
   words.add_all(additions)
-  stamp = next_stamp(@lineage.key, @lineage.latest(), words, words.size())
+  stamp = next_stamp(@lineage.stamp_key, @lineage.latest(), words, words.size())
   generation = Generation { stamp, end: words.size() }
   lineage = @lineage.followed_by(generation)
   proof stays_hashed(self, lineage, words.contents())
@@ -133,15 +134,17 @@ fn Base.extended(self, additions: [[u8]]) -> Base fails Full {
 
 // This is a hash and not a random stamp, so that merges which add the same words to the same base
 // give equal symbols, as well as equal numbers.
-fn next_stamp(key: HashKey, parent: Generation, words: WordSet, end: Size) -> Stamp {
+fn next_stamp(stamp_key: StampKey, parent: Generation, words: WordSet, end: Size) -> Stamp {
   proved require parent.end <= end <= words.size()
 
-  claim result.bits() == digest_of(key, parent.stamp, words.contents()[parent.end..end])
+  claim result.bits() == digest_of(stamp_key, parent.stamp, words.contents()[parent.end..end])
 
   // The bits are flipped so that this doesn't simply continue the previous merge's hash, which
   // would give two merges in a row the same stamp as a single merge of all their words.
   var digest = ~parent.stamp.bits()
-  for number in parent.end..end { digest = siphash.siphash13(key, digest, words.word(number)) }
+  for number in parent.end..end {
+    digest = siphash.siphash13(stamp_key.value, digest, words.word(number))
+  }
 
   Stamp.from_bits(digest)
 }
@@ -201,10 +204,10 @@ pub spec fn any_keeps(layers: [Layer], word: [u8]) -> Bool {
 }
 
 // A keyed hash of the old base's stamp, and then of each added word in turn.
-spec fn digest_of(key: HashKey, parent: Stamp, added: [List<u8>]) -> u64 {
+spec fn digest_of(stamp_key: StampKey, parent: Stamp, added: [List<u8>]) -> u64 {
   last = added.last() else return ~parent.bits()
-  earlier = digest_of(key, parent, added[..added.size - 1])
-  siphash.siphash_with_prefix_spec(key, earlier, last, 1, 3)
+  earlier = digest_of(stamp_key, parent, added[..added.size - 1])
+  siphash.siphash_with_prefix_spec(stamp_key.value, earlier, last, 1, 3)
 }
 
 // Whether the list has each kept word among the layer's first `count`.

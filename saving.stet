@@ -68,22 +68,26 @@ fn mask_for(number: u32) -> u32 { number *% 0x9e37_79b9 }
 
 Stamp is Bytes
 Generation is Bytes
+StampKey is Bytes
 
-data SavedBase is Bytes {
-  key: HashKey,
+data SavedBase {
+  stamp_key: StampKey,
   earlier: List<Generation>,
   latest: Generation,
   words: List<[u8]>,
 }
 
-// Returns bytes that `Base.load` turns back into this base. They hold the key that its merges'
-// stamps are hashed with, so whoever reads them can search for input that makes two stamps match.
+// The bytes include the fields' names, and this is the one that version 1 gave it.
+SavedBase is Bytes { stamp_key as "key" }
+
+// Returns bytes that `Base.load` turns back into this base. They hold its stamp key, so whoever
+// reads them can search for input that makes two merges' stamps match.
 pub fn Base.save(self) -> List<u8> {
   claim @saves_as(result)
   claim terminates
 
   body = SavedBase {
-    key: @lineage.key,
+    stamp_key: @lineage.stamp_key,
     earlier: @lineage.stamps.earlier,
     latest: @lineage.latest(),
     words: @words.list(),
@@ -100,28 +104,31 @@ pub fn Base.load(saved: [u8]) -> Base fails WrongKind | UnknownVersion | Damaged
 
   claim if succeeds { is_intact(saved, base_tag) }
   claim if succeeds {
-    last Random.bytes returned drawn and result.words.key[..] == drawn
+    last Random.bytes returned drawn and result.words.hash_key[..] == drawn
   }
 
-  // The index gets a new key. With the saved one, forged bytes could hold a key together with words
-  // that collide under it, and take quadratic time to load.
-  Base.decode(saved, index_key: key_from(Random.bytes(16)))
+  // The hash key is drawn here, and never read from the bytes. Otherwise a forger could supply one
+  // together with words that collide under it, and loading would take quadratic time.
+  Base.decode(saved, hash_key: key_from(Random.bytes(16)))
 }
 
-fn Base.decode(saved: [u8], index_key: HashKey) -> Base fails WrongKind | UnknownVersion | Damaged {
+fn Base.decode(saved: [u8], hash_key: HashKey) -> Base fails WrongKind | UnknownVersion | Damaged {
   claim every base: Base {
     if base.saves_as(saved) { succeeds and result.is_same_as(base) }
   }
 
-  claim if succeeds { is_intact(saved, base_tag) and result.words.key == index_key }
+  claim if succeeds {
+    is_intact(saved, base_tag) and result.words.hash_key == hash_key
+  }
+
   claim terminates
 
   body = bytes.try_decode<SavedBase>(body_of(saved, base_tag)) else fail Damaged {}
-  words = indexed(body.words, index_key)
+  words = indexed(body.words, hash_key)
   if body.latest.end != words.size() { fail Damaged {} }
   check_order(body.earlier, words.size())
   stamps = Stamps { earlier: body.earlier, latest: body.latest.stamp }
-  lineage = Lineage { key: body.key, stamps, size: words.size() }
+  lineage = Lineage { stamp_key: body.stamp_key, stamps, size: words.size() }
   if not lineage.has_right_stamps(words) { fail Damaged {} }
   Base { lineage: Frozen.of(lineage), words: Frozen.of(words) }
 }
@@ -138,18 +145,18 @@ fn Lineage.has_right_stamps(self, words: WordSet) -> Bool {
     }
 
     child = @generation(at + 1)
-    if child.stamp != next_stamp(@key, parent, words, child.end) { return false }
+    if child.stamp != next_stamp(@stamp_key, parent, words, child.end) { return false }
   }
 
   true
 }
 
-fn indexed(words: [[u8]], key: HashKey) -> WordSet fails Damaged {
+fn indexed(words: [[u8]], hash_key: HashKey) -> WordSet fails Damaged {
   claim if has_no_repeats(words) and words.size <= max_words {
     succeeds and result.contents() == words
   }
 
-  var set = WordSet.new(key)
+  var set = WordSet.new(hash_key)
   set.add_all(words) catch Full {} { fail Damaged {} }
   if set.size() != words.size { fail Damaged {} }  // A word was there twice.
   set
@@ -236,7 +243,7 @@ fn Base.decode_layer(self, saved: [u8], stamp: Stamp) -> Layer
   size = @size() + body.words.size
   if size > max_words or body.is_kept.size != body.words.size { fail Damaged {} }
   check_order(body.generations, size)
-  own_words = indexed(body.words, @words.key)
+  own_words = indexed(body.words, @words.hash_key)
   stamps = Stamps { earlier: body.generations, latest: stamp }
   Layer { base: self, stamps, own_words, is_kept: body.is_kept }
 }

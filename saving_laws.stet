@@ -159,7 +159,7 @@ pub spec fn Layer.is_copy_of(self, other: Layer) -> Bool {
 pub spec fn Base.saves_as(self, saved: [u8]) -> Bool {
   is_intact(saved, base_tag) and any body: SavedBase {
     has_body(saved, body)
-      and body.key == @lineage.key
+      and body.stamp_key == @lineage.stamp_key
       and body.earlier == @lineage.stamps.earlier
       and body.latest == @lineage.latest()
       and body.words == @contents()

@@ -33,7 +33,7 @@ proof fn one_stamp_has_one_past(ours: Base, theirs: Base, i: Size, j: Size) {
   require ours.lineage.generation(i).stamp == theirs.lineage.generation(j).stamp
   decreases i
 
-  claim i == j, ours.lineage.key == theirs.lineage.key
+  claim i == j, ours.lineage.stamp_key == theirs.lineage.stamp_key
   claim every at in 0..=min(i, j) { ours.lineage.generation(at) == theirs.lineage.generation(at) }
   claim ours.contents()[..ours.lineage.generation(i).end]
     == theirs.contents()[..theirs.lineage.generation(j).end]
@@ -46,10 +46,10 @@ proof fn one_stamp_has_one_past(ours: Base, theirs: Base, i: Size, j: Size) {
 // A merge leaves the origins of the earlier generations alone.
 proof fn stays_hashed(base: Base, next: Lineage, words: [List<u8>]) {
   require base.contents().is_prefix_of(words), next.size == words.size
-  require next.key == base.lineage.key,
+  require next.stamp_key == base.lineage.stamp_key,
     next.stamps.earlier == base.lineage.stamps.earlier + [base.lineage.latest()]
   require next.stamps.latest.bits()
-    == digest_of(next.key, base.lineage.stamps.latest, words[base.size()..])
+    == digest_of(next.stamp_key, base.lineage.stamps.latest, words[base.size()..])
 
   claim next.is_hashed_from(words)
 
@@ -60,18 +60,18 @@ proof fn stays_hashed(base: Base, next: Lineage, words: [List<u8>]) {
 }
 
 // What a generation was made from. A table's has no parent.
-spec data Origin { key: HashKey, parent: Stamp?, added: List<List<u8>> }
+spec data Origin { stamp_key: StampKey, parent: Stamp?, added: List<List<u8>> }
 
 spec fn Lineage.origin(self, at: Size, words: [List<u8>]) -> Origin {
   require at <= @merge_count(), @size == words.size
 
   end = @generation(at).end
   if at == 0 {
-    return Origin { key: @key, parent: none, added: words[..end] }
+    return Origin { stamp_key: @stamp_key, parent: none, added: words[..end] }
   }
 
   parent = @stamps.earlier[at - 1]
-  Origin { key: @key, parent: parent.stamp, added: words[parent.end..end] }
+  Origin { stamp_key: @stamp_key, parent: parent.stamp, added: words[parent.end..end] }
 }
 
 // A table's stamp is whatever it drew, and a merge's is the hash of its origin.
@@ -80,7 +80,7 @@ spec fn Lineage.due_stamp(self, at: Size, words: [List<u8>]) -> u64 {
 
   origin = @origin(at, words)
   parent = origin.parent else return @generation(0).stamp.bits()
-  digest_of(origin.key, parent, origin.added)
+  digest_of(origin.stamp_key, parent, origin.added)
 }
 
 // Every base is proved to have this property, whether it was frozen, merged or loaded.

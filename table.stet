@@ -4,9 +4,9 @@ part of interner
 
 // An interner with one owner. It can't be copied, since the two copies could then give the same
 // symbol to different words.
-pub unique type Table { stamp: Stamp, stamp_key: HashKey, words: WordSet }
+pub unique type Table { stamp: Stamp, stamp_key: StampKey, words: WordSet }
   claim every method {
-    @stamp == old @stamp and @stamp_key == old @stamp_key and @words.key == old @words.key
+    @stamp == old @stamp and @stamp_key == old @stamp_key and @words.hash_key == old @words.hash_key
   }
   claim every method {
     every symbol: Symbol {
@@ -17,23 +17,14 @@ pub unique type Table { stamp: Stamp, stamp_key: HashKey, words: WordSet }
 pub fn Table.new() -> Table uses Random {
   claim result.size() == 0
   claim last Stamp.random returned drawn and result.stamp == drawn
-  claim any Random.bytes(_) returned drawn { result.words.key[..] + result.stamp_key[..] == drawn }
+  claim any Random.bytes(_) returned drawn {
+    result.words.hash_key[..] + result.stamp_key.value[..] == drawn
+  }
 
-  // The stamp key is saved with every base, so it mustn't be the one that words are found by. Each
-  // draw is a system call, so the two share one.
+  // Each draw is a system call, so the two keys share one.
   drawn = Random.bytes(32)
   words = WordSet.new(key_from(drawn[..16]))
-  Table { stamp: Stamp.random(), stamp_key: key_from(drawn[16..]), words }
-}
-
-fn key_from(drawn: [u8]) -> HashKey {
-  require drawn.size == 16
-
-  claim result[..] == drawn
-
-  var key: HashKey = [0; 16]
-  key.copy_from(drawn)
-  key
+  Table { stamp: Stamp.random(), stamp_key: StampKey(key_from(drawn[16..])), words }
 }
 
 // Returns the word's symbol. A new word is stored, and gets the next number.

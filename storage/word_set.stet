@@ -17,20 +17,22 @@ const vacant = Slot { hash: 0, index: 0xffff_ffff }
 fn Slot.is_vacant(self) -> Bool { @index == vacant.index }
 
 // The table uses linear probing. Its size is a power of two, and it's at most three quarters full.
-pub type WordSet { pub readonly key: HashKey, words: WordList, slots: List<Slot> }
+pub type WordSet { pub readonly hash_key: HashKey, words: WordList, slots: List<Slot> }
   claim has_no_repeats(@words.contents)
   claim @slots.size.is_power_of_two() and has_no_gaps(@slots)
   claim used(@slots) == @words.contents.size
   claim @slots.size >= 8 and 4 * (@words.contents.size - 1) < 3 * @slots.size
   claim every slot in @slots { slot.is_vacant() or slot.index < @words.contents.size }
   claim every index, word in @words.contents {
-    any slot in @slots { slot.index == index and slot.hash == hash_of(@key, word) }
+    any slot in @slots {
+      slot.index == index and slot.hash == hash_of(@hash_key, word)
+    }
   }
 
-pub fn WordSet.new(key: HashKey) -> WordSet {
-  claim result.key == key, result.contents().size == 0
+pub fn WordSet.new(hash_key: HashKey) -> WordSet {
+  claim result.hash_key == hash_key, result.contents().size == 0
 
-  WordSet { key, words: WordList.new(), slots: List.filled(8, vacant) }
+  WordSet { hash_key, words: WordList.new(), slots: List.filled(8, vacant) }
 }
 
 pub fn WordSet.size(self) -> Size { @words.size() }
@@ -51,7 +53,7 @@ pub fn WordSet.list(self) -> List<[u8]> {
 }
 
 // The methods below take a word's hash, so that sets with the same key can share the work.
-pub fn WordSet.hash(self, word: [u8]) -> u32 { hash_of(@key, word) }
+pub fn WordSet.hash(self, word: [u8]) -> u32 { hash_of(@hash_key, word) }
 
 fn hash_of(key: HashKey, word: [u8]) -> u32 { u32.wrap(siphash.siphash13(key, 0, word)) }
 
@@ -88,7 +90,7 @@ pub fn WordSet.add(edit self, word: [u8], hash: u32, limit: Int = max_words) -> 
   spec is_new = not (old self).contents().has(word)
 
   claim fails == (is_new and (old self).size() >= limit)
-  claim @key == old @key
+  claim @hash_key == old @hash_key
   claim @contents() == (old self).contents() + if is_new and succeeds { [word] } else { [] }
   claim if succeeds { 0 <= result < @size() and @contents()[result] == word }
 
@@ -107,7 +109,7 @@ const prefetch_distance = 16
 pub fn WordSet.add_all(edit self, words: [[u8]]) fails Full {
   spec all = (old self).contents() + words
 
-  claim @key == old @key
+  claim @hash_key == old @hash_key
   claim if all.size <= max_words { succeeds }
   claim (old self).contents().is_prefix_of(@contents())
   claim if succeeds {
@@ -135,7 +137,7 @@ pub fn WordSet.add_all(edit self, words: [[u8]]) fails Full {
 pub fn WordSet.truncate(edit self, size: Int) {
   require 0 <= size <= @size()
 
-  claim @key == old @key
+  claim @hash_key == old @hash_key
   claim @contents() == (old self).contents()[..size]
 
   for index in reverse size..@words.size() {
@@ -143,11 +145,11 @@ pub fn WordSet.truncate(edit self, size: Int) {
     invariant every slot in @slots { slot.is_vacant() or slot.index < index }
     invariant every i in 0..index {
       any slot in @slots {
-        slot.index == i and slot.hash == hash_of(@key, @words.contents[i])
+        slot.index == i and slot.hash == hash_of(@hash_key, @words.contents[i])
       }
     }
 
-    remove(edit @slots, Slot { hash: hash_of(@key, @words.word(index)), index: u32(index) })
+    remove(edit @slots, Slot { hash: hash_of(@hash_key, @words.word(index)), index: u32(index) })
     proof no_slot_is_left_over(@slots, index)
   }
 

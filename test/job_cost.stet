@@ -120,10 +120,10 @@ fn expect_usual_cost_of_cuts() {
   }
 }
 
-// A saved base, as someone who only wants its key would read it.
+// A saved base, as someone who only wants its stamp key would read it.
 data SavedKey is Bytes { key: [u8; 16], rest: bytes.Unknown }
 
-// If words were found by their hash with the saved key, these would all crowd into 8,192 slots.
+// If words were found by their hash with the stamp key, these would all crowd into 8,192 slots.
 fn chosen_words(saved: [u8], count: Int) -> List<Text> {
   body = bytes.try_decode<SavedKey>(saved[5..saved.size - 8]) else panic("a saved base has a key")
   var words = List<Text>(), n = 0
@@ -145,7 +145,7 @@ fn layer_with(base: Base, words: [Text]) -> Layer {
   layer
 }
 
-// A loaded copy is the yardstick, since it finds words with a key that was never saved.
+// A loaded copy is the yardstick, since it finds words with a hash key that it drew itself.
 fn expect_usual_cost_on(base: Base, chosen: [Text]) {
   ordinary = List.filled_by(chosen.size, n => "w{n}")
   compare(
