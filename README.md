@@ -168,7 +168,7 @@ Two calls cost more inside `tasks.isolated` or a pool's task, where Stet copies 
 - Interning, cutting, merging, and writing or reading saved bytes always end, and the package doesn't panic, short of running out of memory.
 
 ## Where the proofs stop
-It isn't proved that unrelated stamps differ. Two given tables or layers match about once in 2^64, and once more for each cut that either has had, since a cut adds a fixed number to the stamp. For two branches of a base, it's at most about once in 2^64 for each word that they've added since they parted. Whoever forges saved bytes can make them match, and so can someone who has a saved base and chooses the words that are merged. If they do, a foreign or dropped symbol could be read as another word, or a foreign layer merged. The exact assumptions are `no_stamps_clash` in stamp_laws.stet and `is_history` in saving_laws.stet.
+It isn't proved that unrelated stamps differ. Two given tables or layers match about once in 2^64, and once more for each cut that either has had, since a cut adds a fixed number to the stamp. For two branches of a base, it's at most about once in 2^64 for each word that they've added since they parted. Whoever forges saved bytes can make them match, and so can someone who has a saved base and chooses the words that are merged. If they do, a foreign or dropped symbol could be read as another word, or a foreign layer merged. The exact assumptions are `no_stamps_clash` in laws/stamps.stet and `is_history` in laws/layer_history.stet.
 
 No limit on time or memory is proved.
 

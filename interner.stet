@@ -9,7 +9,10 @@
 pub module
 
 part symbol, keys, stamps, lineage, table, base, layer, merge, saving
-part laws, stamp_laws, saving_laws, cut_laws
+
+// The laws are the claims that compare several calls. Nothing in them is compiled.
+part laws/symbols, laws/merging, laws/cutting, laws/saving
+part laws/layer_history, laws/stamps, laws/hash_keys
 
 must not panic
 

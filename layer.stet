@@ -150,40 +150,3 @@ pub spec fn Layer.contents(self) -> [List<u8>] { @base.contents() + @own_words.c
 pub spec fn Layer.keeps(self, word: [u8]) -> Bool {
   any index, own in @own_words.contents() { own == word and @is_kept[index] }
 }
-
-// The earlier layer's symbols have the same words here, and any others have this layer's own stamp.
-pub spec fn Layer.continues(self, earlier: Layer) -> Bool {
-  every symbol: Symbol {
-    if earlier.has(symbol) {
-      @has(symbol) and @word(symbol) == earlier.word(symbol)
-    } else {
-      not @has(symbol) or symbol.stamp == @stamps.latest
-    }
-  }
-}
-
-// Like `continues`, except that some of the earlier layer's symbols may have been dropped.
-pub spec fn Layer.follows(self, earlier: Layer) -> Bool {
-  every symbol: Symbol {
-    if @has(symbol) {
-      if earlier.has(symbol) {
-        @word(symbol) == earlier.word(symbol)
-      } else {
-        symbol.stamp == @stamps.latest
-      }
-    }
-  }
-}
-
-// This layer has just the earlier one's first `size` words, with the same symbols. It keeps a word
-// only if that's one of those, and was kept there.
-pub spec fn Layer.is_cut_from(self, earlier: Layer, size: Int) -> Bool {
-  has_first_words = @size() == size and @contents().is_prefix_of(earlier.contents())
-  has_their_symbols = every symbol: Symbol {
-    @has(symbol) == (earlier.has(symbol) and symbol.number < size)
-  }
-
-  has_first_words and has_their_symbols and every word: List<u8> {
-    @keeps(word) == (earlier.keeps(word) and @contents().has(word))
-  }
-}

@@ -203,13 +203,6 @@ pub spec fn any_keeps(layers: [Layer], word: [u8]) -> Bool {
   any layer in layers { layer.keeps(word) }
 }
 
-// A keyed hash of the old base's stamp, and then of each added word in turn.
-spec fn digest_of(stamp_key: StampKey, parent: Stamp, added: [List<u8>]) -> u64 {
-  last = added.last() else return ~parent.bits()
-  earlier = digest_of(stamp_key, parent, added[..added.size - 1])
-  siphash.siphash_with_prefix_spec(stamp_key.value, earlier, last, 1, 3)
-}
-
 // Whether the list has each kept word among the layer's first `count`.
 spec fn Layer.is_listed(self, words: [[u8]], count: Int) -> Bool {
   every index, own in @own_words.contents() {

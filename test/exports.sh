@@ -16,9 +16,10 @@ work=$(mktemp -d)
 trap 'rm -rf "$work"' EXIT
 
 # `stet add` would spend a minute on proofs. A folder with an entry hides the same private modules.
-mkdir -p "$work/interner/storage"
-cp ./*.stet "$work/interner"
-cp storage/*.stet "$work/interner/storage"
+for folder in . laws storage; do
+  mkdir -p "$work/interner/$folder"
+  cp "$folder"/*.stet "$work/interner/$folder"
+done
 cd "$work"
 mv interner/package.stet .
 echo "folder interner trusted" >> package.stet

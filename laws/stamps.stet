@@ -1,6 +1,27 @@
-// Why a base's latest stamp can stand for its whole history. Nothing here is compiled.
+// Where the stamps of merges and cuts come from, and what they can be relied on for.
 
 part of interner
+
+// ## A merge's stamp
+
+// A merge's new symbols are stamped with a hash of the old base's stamp and of every new word.
+pub proof fn merge_stamps_with_all_its_words(base: Base, layers: [Layer], symbol: Symbol) {
+  require not base.has(symbol)
+
+  claim if base.merge(layers) returns merged and merged.base.has(symbol) {
+    added = merged.base.contents()[base.size()..]
+    symbol.stamp.bits() == digest_of(base.lineage.stamp_key, base.lineage.stamps.latest, added)
+  }
+}
+
+// A keyed hash of the old base's stamp, and then of each added word in turn.
+spec fn digest_of(stamp_key: StampKey, parent: Stamp, added: [List<u8>]) -> u64 {
+  last = added.last() else return ~parent.bits()
+  earlier = digest_of(stamp_key, parent, added[..added.size - 1])
+  siphash.siphash_with_prefix_spec(stamp_key.value, earlier, last, 1, 3)
+}
+
+// ## Why a base's latest stamp can stand for its whole history
 
 // The assumption that stamps don't match by chance or forgery: in these two histories, no two
 // different origins have the same hash, or drew the same random bits.
@@ -89,4 +110,47 @@ spec fn Lineage.is_hashed_from(self, words: [List<u8>]) -> Bool {
 
   @size == words.size
     and every at in 0..=@merge_count() { @generation(at).stamp.bits() == @due_stamp(at, words) }
+}
+
+// ## A cut's stamp
+
+// Cuts alone don't bring a stamp back until there have been 2^64 of them.
+pub proof fn cuts_repeat_no_stamp(stamps: [Stamp], count: u64) {
+  require 0 < count < stamps.size
+  require every i in 1..stamps.size { stamps[i] == stamps[i - 1].after_cut() }
+
+  claim stamps[count] != stamps[0]
+
+  cuts_add_up(stamps, count)
+  steps_never_cancel(count)
+}
+
+proof fn steps_never_cancel(count: u64) {
+  require count > 0
+
+  claim count *% stamp_step != 0
+
+  // The step times `inverse` is `excess` times 2^64, plus 1. So if the product were a multiple of
+  // 2^64, the count would be one too.
+  spec inverse = 0xf1de_83e1_9937_733d
+  spec excess = 0x957b_bf35_006e_d677
+  spec wraps = count * stamp_step / (1 << 64)
+  prove count *% stamp_step == count * stamp_step - wraps * (1 << 64)
+  is_not_a_multiple(count, wraps * inverse - count * excess)
+}
+
+proof fn is_not_a_multiple(count: u64, times: Int) {
+  require count > 0
+
+  claim count != times * (1 << 64)
+}
+
+proof fn cuts_add_up(stamps: [Stamp], count: u64) {
+  require count < stamps.size
+  require every i in 1..stamps.size { stamps[i] == stamps[i - 1].after_cut() }
+  decreases count
+
+  claim stamps[count].bits() == stamps[0].bits() +% count *% stamp_step
+
+  if count > 0 { cuts_add_up(stamps, count - 1) }
 }

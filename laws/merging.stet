@@ -1,51 +1,6 @@
-// Rules that compare several calls. Nothing here is compiled.
+// What merging layers and translating their symbols promise.
 
 part of interner
-
-pub proof fn equal_in_a_table(names: Table, a: Symbol, b: Symbol) {
-  require names.has(a), names.has(b)
-
-  claim (a == b) == (names.word(a) == names.word(b))
-}
-
-pub proof fn equal_in_a_base(base: Base, a: Symbol, b: Symbol) {
-  require base.has(a), base.has(b)
-
-  claim (a == b) == (base.word(a) == base.word(b))
-}
-
-pub proof fn equal_in_a_layer(layer: Layer, a: Symbol, b: Symbol) {
-  require layer.has(a), layer.has(b)
-
-  claim (a == b) == (layer.word(a) == layer.word(b))
-}
-
-pub proof fn table_rejects_strangers(names: Table, symbol: Symbol) {
-  require symbol.stamp != names.stamp
-
-  claim not names.has(symbol)
-}
-
-// A layer rejects any symbol that wasn't stamped by it or by one of its ancestors.
-pub proof fn layer_rejects_strangers(layer: Layer, symbol: Symbol) {
-  require not layer.stamps.has(symbol.stamp), not layer.base.lineage.stamps.has(symbol.stamp)
-
-  claim not layer.has(symbol)
-}
-
-pub proof fn base_rejects_strangers(base: Base, symbol: Symbol) {
-  require not base.lineage.stamps.has(symbol.stamp)
-
-  claim not base.has(symbol)
-}
-
-// Two layers that were started separately on one base have only its symbols in common.
-pub proof fn siblings_share_only_the_base(ours: Layer, theirs: Layer, symbol: Symbol) {
-  require ours.base.is_same_as(theirs.base)
-  require every stamp: Stamp { not (ours.stamps.has(stamp) and theirs.stamps.has(stamp)) }
-
-  claim (ours.has(symbol) and theirs.has(symbol)) == ours.base.has(symbol)
-}
 
 // A merge numbers its new words in the order of their bytes, and fails only if they don't fit. A
 // word that several layers kept counts once, and a temporary one doesn't count.
@@ -63,16 +18,6 @@ pub proof fn merge_appends_in_byte_order(base: Base, layers: [Layer]) {
   if new_words(layers) returns added {
     prove has_no_repeats(added)
     prove has_no_repeats(base.contents() + added)
-  }
-}
-
-// A merge's new symbols are stamped with a hash of the old base's stamp and of every new word.
-pub proof fn merge_stamps_with_all_its_words(base: Base, layers: [Layer], symbol: Symbol) {
-  require not base.has(symbol)
-
-  claim if base.merge(layers) returns merged and merged.base.has(symbol) {
-    added = merged.base.contents()[base.size()..]
-    symbol.stamp.bits() == digest_of(base.lineage.stamp_key, base.lineage.stamps.latest, added)
   }
 }
 
