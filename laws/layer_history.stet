@@ -8,7 +8,7 @@ part of interner
 // - A cut gives a layer that `is_cut_from` it.
 // - A load gives a layer that `is_copy_of` the one that was saved, and so also continues it.
 
-// A symbol that both layers have has one word, and any that's new here has the latest stamp.
+// The two layers agree on each symbol that they share, and any that's new has the latest stamp.
 pub spec fn Layer.follows(self, earlier: Layer) -> Bool {
   every symbol: Symbol {
     if @has(symbol) {
@@ -126,19 +126,39 @@ proof fn traces_back(states: [Layer], at: Size, symbol: Symbol) {
 }
 
 // These are the states that a layer and its loaded copies have been in, oldest first. Interning,
-// loading and cutting are all proved to follow an earlier state. What's assumed is that each load,
-// and each cut that drops a word, gets a stamp of its own. So two states with one stamp are the
-// same layer with no such cut between them, and no state lacks a first symbol that has its stamp.
+// loading and cutting are all proved to meet the first condition. The other two are what's assumed:
+// they hold if each load, and each cut that drops a word, gets a stamp of its own.
 pub spec fn is_history(states: [Layer]) -> Bool {
-  every j in 1..states.size {
-    (any i in 0..j { states[j].follows(states[i]) })
-      and (every i in 0..j {
-        if states[i].stamps.latest == states[j].stamps.latest { states[j].continues(states[i]) }
-      })
-      and every symbol: Symbol {
-        if states[0].has(symbol) and symbol.stamp == states[j].stamps.latest {
-          states[j].has(symbol) and states[j].word(symbol) == states[0].word(symbol)
-        }
-      }
+  every at in 1..states.size {
+    follows_an_earlier_state(states, at)
+      and reuses_no_stamp_after_a_cut_or_load(states, at)
+      and reuses_no_stamp_from_the_start(states, at)
+  }
+}
+
+spec fn follows_an_earlier_state(states: [Layer], at: Int) -> Bool {
+  require 0 < at < states.size
+
+  any i in 0..at { states[at].follows(states[i]) }
+}
+
+// Two states with one latest stamp are the same layer, and no word was dropped between them.
+spec fn reuses_no_stamp_after_a_cut_or_load(states: [Layer], at: Int) -> Bool {
+  require 0 < at < states.size
+
+  every i in 0..at {
+    if states[i].stamps.latest == states[at].stamps.latest { states[at].continues(states[i]) }
+  }
+}
+
+// The first state's symbols can be older than the history. If one of them has this state's latest
+// stamp, it's still here with the same word.
+spec fn reuses_no_stamp_from_the_start(states: [Layer], at: Int) -> Bool {
+  require 0 < at < states.size
+
+  every symbol: Symbol {
+    if states[0].has(symbol) and symbol.stamp == states[at].stamps.latest {
+      states[at].has(symbol) and states[at].word(symbol) == states[0].word(symbol)
+    }
   }
 }

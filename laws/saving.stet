@@ -84,15 +84,23 @@ spec fn Layer.is_stamped_by(self, generations: [Generation]) -> Bool {
   }
 }
 
-// The bytes have this tag, the current version and the right checksum.
+// These describe version 1's envelope, and repeat the code's constants on purpose. If the claims
+// used those, a slip in one would change the format and its claims together, and still be proved.
+const v1_tag_size = 4
+const v1_header_size = v1_tag_size + 1  // The version's byte follows the tag.
+const v1_checksum_size = 8
+
+// The bytes have this tag, version 1 and the right checksum.
 spec fn is_intact(saved: [u8], tag: Tag) -> Bool {
-  end = saved.size - 8
-  end >= 5
-    and saved[..4] == tag[..]
-    and saved[4] == 1
+  end = saved.size - v1_checksum_size
+  end >= v1_header_size
+    and saved[..v1_tag_size] == tag[..]
+    and saved[v1_tag_size] == 1
     and big_endian(saved[end..]) == crc.crc64_of(0, saved[..end])
 }
 
+// The bytes between the header and the checksum are this body.
 spec fn has_body<T: Bytes<bytes.Anywhere>>(saved: [u8], body: T) -> Bool {
-  saved.size >= 13 and bytes.spells(saved[5..saved.size - 8], body)
+  end = saved.size - v1_checksum_size
+  end >= v1_header_size and bytes.spells(saved[v1_header_size..end], body)
 }
