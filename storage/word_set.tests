@@ -1,3 +1,5 @@
+import ./hash_table { slots_in_use }
+
 const key: HashKey = [7; 16]
 
 test "a word's index is its place among the distinct words" (any_key: HashKey, picks: List<u8>) {
@@ -56,7 +58,7 @@ test "truncating a word at a time leaves the rest findable, and frees each slot"
     for word in words { _ = set.add(word, set.hash(word)) }
     for size in reverse 0..=words.size {
       set.truncate(size)
-      expect set.size() == size and set.slots.count(slot => not slot.is_vacant()) == size
+      expect set.size() == size and slots_in_use(set.indexes) == size
       for index, word in words {
         expect set.find(word, set.hash(word)) == if index < size { some(index) } else { none }
       }
