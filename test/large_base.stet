@@ -1,11 +1,6 @@
 // Saves and loads a base of a million words, after some awkward ones.
 import interner { Base, NotText, Table }
-
-data Broken { rule: Text }
-
-fn ensure(holds: Bool, rule: Str) {
-  if not holds { fail Broken { rule } }
-}
+import ./support/rules { ensure }
 
 fn main() {
   var words: List<List<u8>> = [[], [0], [0xff, 0xfe], List.filled(65_537, u8('a'))]

@@ -1,15 +1,10 @@
 // Cuts large layers back again and again on real threads.
 import interner { Table }
 import parallel
+import ./support/rules { ensure }
 
 const job_count = 4
 const word_count = 1_000_000
-
-data Broken { rule: Text }
-
-fn ensure(holds: Bool, rule: Str) {
-  if not holds { fail Broken { rule } }
-}
 
 fn main() {
   var names = Table.new()

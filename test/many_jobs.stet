@@ -1,6 +1,7 @@
 // Runs jobs on real threads, which other tests don't get, with enough words for many chunks.
 import interner { Base, Layer, Symbol, Table }
 import parallel
+import ./support/rules { ensure }
 
 const job_count = 8
 const words_per_job = 100_000
@@ -8,12 +9,6 @@ const words_per_job = 100_000
 // Each job shares half of its words with the next, and the first shares half with the base.
 const overlap = words_per_job / 2
 const word_count = (job_count + 1) * overlap
-
-data Broken { rule: Text }
-
-fn ensure(holds: Bool, rule: Str) {
-  if not holds { fail Broken { rule } }
-}
 
 fn word_for(n: Int) -> Text {
   if n % 70_001 == 0 { "{n}".repeat(200_000) } else { "word {n}" }

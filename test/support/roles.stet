@@ -2,12 +2,7 @@
 import codec
 import interner { Base, Layer, Symbol, Table }
 import io
-
-data Broken { rule: Text }
-
-fn ensure(holds: Bool, rule: Str) {
-  if not holds { fail Broken { rule } }
-}
+import ./rules { ensure }
 
 fn send(name: Str, saved: [u8]) { Console.print("{name} {codec.hex(saved)}") }
 
@@ -82,7 +77,8 @@ fn merge_jobs(input: Str) {
   }
 }
 
-fn main() {
+// Plays the role that the program's argument names.
+pub fn play() {
   [role] = Env.args() else panic("name one role")
   input = io.read_stdin().utf8_lossy()
   match "{role}" {
