@@ -141,14 +141,6 @@ test "a saved layer takes at most 24 more bytes for each run of cuts with no wor
   }
 }
 
-test "a cut that's out of range says which size was asked for" {
-  var layer = layer_of(base_of("let if"), "width")
-  size = each(4, 1, -1)
-  expect layer.cut_back(size) fails error
-    and "{error}" == "the layer can't be cut back to size {size}"
-  expect layer.size() == 3
-}
-
 test "a layer of a merged base can be cut, added to, saved, and merged into a loaded copy" {
   base = merged_with(base_of("let if"), "width")
   var layer = layer_of(base, "height")

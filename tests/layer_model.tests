@@ -1,6 +1,6 @@
 // Saves, loads, cuts and adds to layers in any order, beside a plain version that's written from
-// the tickets. There a layer is a list of entries. Saving or loading it just copies the list, and a
-// cut shortens it.
+// README.md and NOTES.md. There a layer is a list of entries. Saving or loading it just copies the
+// list, and a cut shortens it.
 import interner { Base, ForeignSymbol, Layer, SizeOutOfRange, Symbol, Translation }
 import ./helpers { base_of, merged_with, rejection_of, reloaded }
 
