@@ -1,19 +1,15 @@
 // A base can be merged more than once, so bases form a tree. These tests look for one branch that
 // takes another's symbol or layer, and know nothing of how stamps are made.
 import interner { Base, ForeignLayer, ForeignSymbol }
-import ./helpers { base_of, layer_of, reloaded }
-
-fn with_words(base: Base, words: [Text]) -> Base {
-  base.merge([layer_of(base, words.join(" "))]).base
-}
+import ./helpers { base_of, merged_with, reloaded }
 
 test "branches that differ in one byte of one word reject all of each other's new symbols" {
   base = base_of("if")
   var words = List.filled_by(1000, n => n.zero_pad(3) + "-".repeat(100) + "a")
-  left = with_words(base, words)
+  left = merged_with(base, words.join(" "))
   at = each(0, 1, 500, 998, 999)
   words[at] = words[at].replace("a", "b")
-  right = with_words(base, words)
+  right = merged_with(base, words.join(" "))
   for word in words {
     expect left.word(try right.find(word)) fails ForeignSymbol { .. }
   }
@@ -31,7 +27,7 @@ fn Branch.merged_with(self, words: [Text]) -> Branch {
   var added = words.filter(word => not @history.any(earlier => earlier.has(word))).sorted()
   added.dedup()
   history = if added.is_empty() { @history } else { @history + [added] }
-  Branch { base: with_words(@base, words), history }
+  Branch { base: merged_with(@base, words.join(" ")), history }
 }
 
 fn expect_only_history_is_shared(ours: Branch, theirs: Branch) {

@@ -1,5 +1,5 @@
 import interner { ForeignLayer, ForeignSymbol, NotText, UnknownNumber }
-import ./helpers { base_of, layer_of, words_of }
+import ./helpers { base_of, layer_of, merged_with, words_of }
 
 test "new words follow the base's, in the order of their bytes" {
   base = base_of("while if")
@@ -55,7 +55,7 @@ test "a layer still works after a merge, but its later words aren't translated" 
 test "a base symbol stays the same through many merges" {
   var base = base_of("")
   symbols = List.filled_by(40, round => {
-    base = base.merge([layer_of(base, "{99 - round}")]).base
+    base = merged_with(base, "{99 - round}")
     base.find("{99 - round}")
   })
 
@@ -68,20 +68,20 @@ test "a base symbol stays the same through many merges" {
 
 test "two branches of a base share its symbols, and reject each other's" {
   base = base_of("if")
-  left = base.merge([layer_of(base, "a bc")]).base
-  right = base.merge([layer_of(base, "ab c")]).base
+  left = merged_with(base, "a bc")
+  right = merged_with(base, "ab c")
   expect left.text(try right.find("if")) == "if"
   expect left.word(try right.find("ab")) fails ForeignSymbol { .. }
 
   // Adding the same word to both doesn't bring them back together.
-  later_left = left.merge([layer_of(left, "z")]).base
-  later_right = right.merge([layer_of(right, "z")]).base
+  later_left = merged_with(left, "z")
+  later_right = merged_with(right, "z")
   expect later_left.word(try later_right.find("z")) fails ForeignSymbol { .. }
 }
 
 test "a layer of an unrelated, an earlier or a later base is refused" {
   base = base_of("if")
-  later = base.merge([layer_of(base, "x")]).base
+  later = merged_with(base, "x")
   expect base.merge([base.new_layer(), base_of("if").new_layer()]) fails ForeignLayer { index: 1 }
   expect later.merge([base.new_layer()]) fails ForeignLayer { index: 0 }
   expect base.merge([later.new_layer()]) fails ForeignLayer { index: 0 }
@@ -102,8 +102,8 @@ test "a layer of an unrelated base is refused, though both bases are empty" {
 
 test "a layer of a sibling branch is refused, though the two have the same size" {
   base = base_of("if")
-  left = base.merge([layer_of(base, "a z")]).base
-  right = base.merge([layer_of(base, "b z")]).base
+  left = merged_with(base, "a z")
+  right = merged_with(base, "b z")
 
   // This job's "b" is in its base and not in its layer, so merging it would lose the word.
   var layers = List.filled_by(100, _ => left.new_layer())
@@ -130,9 +130,9 @@ test "bare numbers translate as their symbols do" {
 
 test "adding two words in one merge, and one in each of two, makes separate branches" {
   base = base_of("")
-  together = base.merge([layer_of(base, "a b")]).base
-  halfway = base.merge([layer_of(base, "a")]).base
-  apart = halfway.merge([layer_of(halfway, "b")]).base
+  together = merged_with(base, "a b")
+  halfway = merged_with(base, "a")
+  apart = merged_with(halfway, "b")
   expect together.word(try apart.find(each("a", "b"))) fails ForeignSymbol { .. }
 }
 

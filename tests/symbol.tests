@@ -1,9 +1,9 @@
 import bytes
-import ./helpers { base_of, layer_of }
+import ./helpers { base_of, layer_of, merged_with }
 
 test "symbols from many merges sort by their numbers, whatever their stamps" {
   var base = base_of("if")
-  for round in 0..20 { base = base.merge([layer_of(base, "{round}")]).base }
+  for round in 0..20 { base = merged_with(base, "{round}") }
   expect List
     .filled_by(base.size(), number => base.symbol_at(number) else panic("a gap"))
     .is_sorted()
