@@ -38,5 +38,4 @@ pub proof fn merge_leaves_out_dropped_words(
   }
 
   cut_drops_later_words(whole, layers[job], layers[job].size(), symbol)
-  prove not whole.base.contents().has(word)
 }

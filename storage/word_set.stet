@@ -110,8 +110,6 @@ pub fn WordSet.truncate(edit self, size: Int) {
   claim @contents() == (old self).contents()[..size]
 
   for index in reverse size..@words.size() {
-    invariant @indexes.hashes == (old @indexes.hashes)[..index]
-
     @indexes.pop(index, hash_of(@hash_key, @words.word(index)))
   }
 
