@@ -20,14 +20,27 @@ The rules that rest on stamps needn't hold if stamps match by chance or forgery,
 ## Other rules
 These are the ones that neither SPEC.md nor README.md gives.
 
-- The empty word is a word like any other.
+Words and symbols:
+- The empty word is a word like any other. A word that isn't UTF-8 fails as text with `NotText`, and a new word that doesn't fit fails with `Full`.
 - If a word is both temporary and kept, keeping wins, in one layer or across several, in either order. A base word can't be made temporary.
-- Keeping a temporary word in a layer doesn't affect its loaded copies, or the layer that it was loaded from.
-- Merges that add the same words to the same base give the same base, and one that adds nothing gives the old base.
-- Translating a new symbol a second time is rejected.
+- Symbols sort by their numbers. A table's or a layer's numbers are the same in every run, though its stamps aren't.
 - A rejected symbol's error always has the same text, with its number. That lists every possible cause, since the real one can't always be known.
-- A cut that drops nothing changes nothing. A dropped word that's interned again is kept or temporary as then asked.
-- The same base always saves to the same bytes, whatever order its layers were merged in.
-- Saving and loading take time in proportion to the bytes.
+- A caller's `export fn` can fail with any of the errors except `ForeignSymbol` and `NotText`, which hold a symbol.
+
+Merging:
+- Merges that add the same words to the same base, or to its loaded copy, give the same base, and one that adds nothing gives the old base. Merges that add different words reject each other's new symbols.
+- Translating a new symbol a second time is rejected. A bare number translates as its symbol does, and fails with `UnknownNumber` if it's out of range.
+
+Cutting:
+- A cut affects no other layer, earlier translation or saved bytes, and one that drops nothing changes nothing.
+- A dropped word that's interned again is kept or temporary as then asked.
+- A cut's time goes with the words that it drops, plus at most a copy of one chunk.
+
+Saving and loading:
+- Keeping a temporary word in a layer doesn't affect its loaded copies, or the layer that it was loaded from.
+- The same base always saves to the same bytes, whatever order its layers were merged in, and whether or not it was loaded.
+- For words under 64 KB, saved bytes take at most 6 bytes a word besides its own, 24 for each merge behind a base or each load or cut behind a layer, and 128 more. Cuts with no surviving word between them count as one.
+- A saved layer holds none of its base's words, and not the stamp key. Saving and loading take time in proportion to the bytes, however large a layer's base is.
 - Bytes that were saved in version 1 of the format always load, save again and merge in the same way, whichever release saved them.
 - Loading checks the kind, then the version, then the checksum, and only then a layer's base. So damage to the first four bytes is reported as the wrong kind, a changed fifth byte as an unknown version, and no accident as another base's layer.
+- A symbol saves as 12 bytes. Any 12 bytes load as one, and any other length is the wrong kind. A symbol with a flipped bit loads, and is rejected where it's used.
